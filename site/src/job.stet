@@ -1,0 +1,76 @@
+// Everything that the mover notes down about one move.
+import json { Json }
+import ./rates { Rates, TruckSize }
+import ./room { Floor, Room, RoomKind }
+
+pub const max_flights = 20
+pub const max_carry_feet = 500
+pub const max_drive_minutes = 240
+
+pub type Flights = Int where 0 <= it <= max_flights
+pub type CarryFeet = Int where 0 <= it <= max_carry_feet
+pub type DriveMinutes = Int where 0 <= it <= max_drive_minutes
+
+// The way from a home's front door to the truck.
+pub data Access {
+  address: Text = "",
+  flights: Flights = 0,
+  has_elevator: Bool = false,
+  carry_feet: CarryFeet = 25,
+}
+
+// A truck, and the number of movers that go with it.
+pub data Team { truck: TruckSize, movers: Int }
+
+pub data Job {
+  customer: Text = "",
+  rooms: List<Room> = [],
+  origin: Access = Access {},
+  destination: Access = Access {},
+  // Otherwise each room's things end up on the same floor that they came from.
+  is_new_home_one_level: Bool = false,
+  drive_minutes: DriveMinutes = 20,
+  does_crew_pack: Bool = true,
+  // Each job has its own copy, so that a new rate doesn't change a quote that was already given.
+  rates: Rates = Rates {},
+  // The team that the mover picked in place of the recommended one.
+  preferred: Team? = none,
+}
+
+pub Job is Json
+
+// A job with the rooms that nearly every home has, so that there's somewhere to start tapping.
+pub fn Job.new(take rates: Rates) -> Job {
+  var job = Job { rates }
+  for kind in [RoomKind.living, RoomKind.kitchen, RoomKind.bedroom] { job.add_room(kind, :ground) }
+  job
+}
+
+pub fn Job.room(self, id: Int) -> read Room? { @rooms.first_where(room => room.id == id) }
+
+// Returns the new room's id. A second bedroom is named "Bedroom 2".
+pub fn Job.add_room(edit self, kind: RoomKind, floor: Floor) -> ignorable Int {
+  var name: Text = kind.label, number = 1
+  while @rooms.any(room => room.name == name) {
+    number += 1
+    name = "{kind.label} {number}"
+  }
+
+  id = (@rooms.map(room => room.id).max() else 0) + 1
+  @rooms.push(Room { id, name, kind, floor })
+  id
+}
+
+// Does nothing if the room has gone, as it may have in another tab.
+pub fn Job.change_room(edit self, id: Int, change: fn(edit Room)) {
+  at = @rooms.find_where(room => room.id == id) else return
+  change(edit @rooms[at])
+}
+
+pub fn Job.move_item(edit self, item_id: Int, from_room: Int, to_room: Int) {
+  from = @rooms.find_where(room => room.id == from_room) else return
+  to = @rooms.find_where(room => room.id == to_room) else return
+  at = @rooms[from].items.find_where(item => item.id == item_id) else return
+  moved = @rooms[from].items.remove(at)
+  @rooms[to].adopt(moved)
+}

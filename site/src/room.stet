@@ -1,0 +1,75 @@
+// A room of the customer's home, and the items that were found in it.
+import json { Json }
+import ./item { Article, Item, max_count }
+
+// `flights` counts the stairs between a floor and the front door.
+pub table Floor | label: Str     | flights: Size {
+  third         | "Third floor"  | 2
+  second        | "Second floor" | 1
+  ground        | "Ground floor" | 0
+  basement      | "Basement"     | 1
+}
+
+pub table RoomKind | label: Str {
+  living           | "Living room"
+  kitchen          | "Kitchen"
+  dining           | "Dining room"
+  bedroom          | "Bedroom"
+  kids             | "Kids' room"
+  office           | "Office"
+  bathroom         | "Bathroom"
+  laundry          | "Laundry"
+  garage           | "Garage"
+  storage          | "Storage"
+}
+
+pub data Room { key id: Int, name: Text, kind: RoomKind, floor: Floor, items: List<Item> = [] }
+
+pub Room is Json
+
+// How many of the article were found here, whether they go or stay.
+pub fn Room.count_of(self, article: Article) -> Int {
+  @items.sum(item => if item.article == article { item.count } else { 0 })
+}
+
+// Adds one that's moving. It joins a line only if nothing has been adjusted there, so that a full
+// bookcase isn't counted as a second half-empty one.
+pub fn Room.add(edit self, article: Article) {
+  fresh = Item(@next_item_id(), article)
+  if @items.find_where(item => is_alike(item, fresh) and item.count < max_count) is some(at) {
+    @items[at].count += 1
+  } else {
+    @items.push(fresh)
+  }
+}
+
+fn is_alike(a: Item, b: Item) -> Bool {
+  a.article == b.article and a.fullness == b.fullness and a.is_taken_apart == b.is_taken_apart
+}
+
+fn Room.next_item_id(self) -> Int { (@items.map(item => item.id).max() else 0) + 1 }
+
+// Adds a line that came from another room, just as it was.
+pub fn Room.adopt(edit self, take item: Item) {
+  id = @next_item_id()
+  @items.push(Item { ..item, id })
+}
+
+// Does nothing if the item has gone, as it may have in another tab.
+pub fn Room.change_item(edit self, id: Int, change: fn(edit Item)) {
+  at = @items.find_where(item => item.id == id) else return
+  change(edit @items[at])
+}
+
+// Takes one off a line, and drops the line at zero. The one that goes is a moving one, if any is.
+pub fn Room.remove_one(edit self, id: Int) {
+  at = @items.find_where(item => item.id == id) else return
+  if @items[at].count <= 1 {
+    _ = @items.remove(at)
+    return
+  }
+
+  edit item = @items[at]
+  item.staying = min(item.staying, item.count - 1)
+  item.count -= 1
+}

@@ -1,0 +1,128 @@
+// Adds up what's moving: its bulk, its cartons and the work of handling it.
+import ./item { Item }
+import ./job { Access, Job }
+import ./room { Floor, Room }
+
+// These are one mover's seconds, at each of the two homes.
+const carrying_per_cubic_foot = 15
+const carrying_per_pound = 2
+const flight_per_pound = 1
+const stretch_per_cubic_foot = 2
+
+// A carry is long past this distance, and is then counted in stretches.
+pub const free_carry_feet = 50
+pub const stretch_feet = 25
+
+// The seconds that each part of the job would take one mover.
+pub data Work {
+  packing: Int = 0,
+  teardown: Int = 0,
+  carrying: Int = 0,
+  stairs: Int = 0,
+  long_carry: Int = 0,
+}
+
+pub fn Work.seconds(self) -> Int { @packing + @teardown + @carrying + @stairs + @long_carry }
+
+pub data Tally {
+  cubic_feet: Int = 0,
+  pounds: Int = 0,
+  cartons: Int = 0,
+  carton_dollars: Int = 0,
+  work: Work = Work {},
+}
+
+// What the crew faces for one room's things, counting both homes.
+pub data Conditions { flights: u8, stretches: u8, does_crew_pack: Bool }
+
+// An elevator takes as long as one flight, however high it goes.
+fn flights_to_climb(access: Access) -> Size {
+  if access.has_elevator { min(access.flights, 1) } else { access.flights }
+}
+
+fn long_stretches(access: Access) -> Size {
+  max(access.carry_feet - free_carry_feet, 0).ceil_div(stretch_feet)
+}
+
+pub fn conditions_on(job: Job, floor: Floor) -> Conditions {
+  indoors = if job.is_new_home_one_level { floor.flights } else { 2 * floor.flights }
+  Conditions {
+    flights: u8(indoors + flights_to_climb(job.origin) + flights_to_climb(job.destination)),
+    stretches: u8(long_stretches(job.origin) + long_stretches(job.destination)),
+    does_crew_pack: job.does_crew_pack,
+  }
+}
+
+pub fn of_item(item: Item, conditions: Conditions) -> Tally {
+  claim result.cartons == (item.count - item.staying) * item.cartons_each()
+
+  // What stays behind has no bulk, fills no cartons and takes no time.
+  claim if item.staying == item.count { result == Tally {} }
+
+  (moving, cartons, carton) = (item.moving(), item.cartons(), item.carton())
+  cubic_feet = moving * item.article.cubic_feet() + cartons * carton.cubic_feet
+  pounds = moving * item.article.pounds() + cartons * carton.pounds
+  cartons_to_pack = if conditions.does_crew_pack { cartons } else { 0 }
+  work = Work {
+    packing: cartons_to_pack * carton.packing_minutes * 60,
+    teardown: moving * item.teardown_minutes_each() * 60,
+    carrying: 2 * (cubic_feet * carrying_per_cubic_foot + pounds * carrying_per_pound),
+    stairs: conditions.flights * pounds * flight_per_pound,
+    long_carry: conditions.stretches * cubic_feet * stretch_per_cubic_foot,
+  }
+
+  Tally { cubic_feet, pounds, cartons, carton_dollars: cartons_to_pack * carton.dollars, work }
+}
+
+// All of a tally's work, as a sum that can't overflow.
+spec fn handling(tally: Tally) -> Int {
+  work = tally.work
+  work.packing + work.teardown + work.carrying + work.stairs + work.long_carry
+}
+
+pub fn of_room(job: Job, room: Room) -> Tally {
+  claim result.cartons == room.items.sum(item => (item.count - item.staying) * item.cartons_each())
+  claim handling(result)
+    == room.items.sum(item => handling(of_item(item, conditions_on(job, room.floor))))
+
+  conditions = conditions_on(job, room.floor)
+  var total = Tally {}
+  for item in room.items { total.add(of_item(item, conditions)) }
+  total
+}
+
+pub fn of_job(job: Job) -> Tally {
+  claim result.cartons == job.rooms.sum(room => of_room(job, room).cartons)
+  claim handling(result) == job.rooms.sum(room => handling(of_room(job, room)))
+
+  var total = Tally {}
+  for room in job.rooms { total.add(of_room(job, room)) }
+  total
+}
+
+fn Tally.add(edit self, other: Tally) {
+  @cubic_feet += other.cubic_feet
+  @pounds += other.pounds
+  @cartons += other.cartons
+  @carton_dollars += other.carton_dollars
+  @work.packing += other.work.packing
+  @work.teardown += other.work.teardown
+  @work.carrying += other.work.carrying
+  @work.stairs += other.work.stairs
+  @work.long_carry += other.work.long_carry
+}
+
+// Items that stay behind count just as if they had never been tapped.
+pub proof fn staying_is_as_if_absent(item: Item, conditions: Conditions) {
+  claim of_item(item, conditions)
+    == of_item(Item { ..item, count: item.moving(), staying: 0 }, conditions)
+}
+
+// Leaving more behind never adds a carton, a dollar for cartons or a second of work.
+pub proof fn staying_never_adds(before: Item, after: Item, conditions: Conditions) {
+  require after == Item { ..before, staying: min(after.staying, before.count) }
+    and after.staying >= before.staying
+  claim of_item(after, conditions).cartons <= of_item(before, conditions).cartons
+  claim of_item(after, conditions).carton_dollars <= of_item(before, conditions).carton_dollars
+  claim handling(of_item(after, conditions)) <= handling(of_item(before, conditions))
+}

@@ -1,0 +1,32 @@
+const easy = Conditions { flights: 0, stretches: 0, does_crew_pack: true }
+
+test "an armoire is its own bulk and two wardrobe cartons, and is taken apart" {
+  // That's 45 + 2 × 13 cubic feet, and 220 + 2 × 45 pounds.
+  tally = of_item(Item(1, :stock(:armoire)), Conditions { ..easy, flights: 3, stretches: 2 })
+  work = Work { packing: 720, teardown: 3600, carrying: 3370, stairs: 930, long_carry: 284 }
+  expect tally == Tally { cubic_feet: 71, pounds: 310, cartons: 2, carton_dollars: 28, work }
+}
+
+test "cartons that the customer packs are still carried, but aren't sold or packed" {
+  tally = of_item(Item(1, :stock(:books)), Conditions { ..easy, does_crew_pack: false })
+  expect tally == Tally { cubic_feet: 2, pounds: 40, cartons: 1, work: Work { carrying: 220 } }
+}
+
+test "stairs count indoors and out, at both homes" {
+  var job = Job { origin: Access { flights: 3 }, destination: Access { flights: 5 } }
+  expect Floor.all.map(floor => conditions_on(job, floor).flights) == [12, 10, 8, 10]
+  job.is_new_home_one_level = true
+  expect conditions_on(job, :third).flights == 10
+  job.destination.has_elevator = true
+  expect conditions_on(job, :third).flights == 6
+  job.destination.flights = 0
+  expect conditions_on(job, :third).flights == 5
+}
+
+test "a carry is long only past 50 feet" {
+  expect long_stretches(Access { carry_feet: 0 }) == 0
+  expect long_stretches(Access { carry_feet: 50 }) == 0
+  expect long_stretches(Access { carry_feet: 51 }) == 1
+  job = Job { origin: Access { carry_feet: 75 }, destination: Access { carry_feet: 150 } }
+  expect conditions_on(job, :ground).stretches == 5
+}

@@ -1,0 +1,102 @@
+// Puts each piece of furniture and each carton on a trip.
+import ./item { Item }
+import ./job { Job }
+import ./rates { Truck }
+
+// One thing that's carried out of the door, and so can't be split between trips.
+pub data Piece { room_id: Int, cubic_feet: Size, pounds: Size }
+
+pub fn pieces_of(job: Job) -> List<Piece> {
+  job.rooms.flat_map(room => room.items.flat_map(item => item_pieces(item, room.id)))
+}
+
+fn item_pieces(item: Item, room_id: Int) -> List<Piece> {
+  claim if item.staying == item.count { result.is_empty() }
+  claim result.sum(piece => piece.cubic_feet)
+    == item.moving() * item.article.cubic_feet() + item.cartons() * item.carton().cubic_feet
+  claim result.sum(piece => piece.pounds)
+    == item.moving() * item.article.pounds() + item.cartons() * item.carton().pounds
+
+  (article, carton) = (item.article, item.carton())
+  furniture = Piece { room_id, cubic_feet: article.cubic_feet(), pounds: article.pounds() }
+  packed = Piece { room_id, cubic_feet: carton.cubic_feet, pounds: carton.pounds }
+  furniture_count = if article.is_loose() { 0 } else { item.moving() }
+  List.filled(furniture_count, furniture) + List.filled(item.cartons(), packed)
+}
+
+// One truckload. No code can make one that's over either of its truck's limits.
+pub type Trip {
+  pub readonly truck: Truck,
+  pub readonly pieces: List<Piece> = [],
+  pub readonly cubic_feet: Size = 0,
+  pub readonly pounds: Size = 0,
+}
+  claim @cubic_feet == @pieces.sum(piece => piece.cubic_feet) and @cubic_feet <= @truck.cubic_feet
+  claim @pounds == @pieces.sum(piece => piece.pounds) and @pounds <= @truck.pounds
+
+pub fn can_hold(truck: Truck, piece: Piece) -> Bool {
+  piece.cubic_feet <= truck.cubic_feet and piece.pounds <= truck.pounds
+}
+
+fn Trip.has_room_for(self, piece: Piece) -> Bool {
+  @cubic_feet + piece.cubic_feet <= @truck.cubic_feet and @pounds + piece.pounds <= @truck.pounds
+}
+
+fn Trip.add(edit self, piece: Piece) {
+  proved require @has_room_for(piece)
+
+  @pieces.push(piece)
+  @cubic_feet += piece.cubic_feet
+  @pounds += piece.pounds
+}
+
+// Loads the bulkiest pieces first, each on the first trip that has room. Returns none if a piece is
+// too much for the truck even when that's empty.
+pub fn load(pieces: [Piece], truck: Truck) -> List<Trip>? {
+  claim (result is none) == (any piece in pieces { not can_hold(truck, piece) })
+  claim if result is some(trips) { carries(trips, pieces, truck) }
+
+  if pieces.any(piece => not can_hold(truck, piece)) { return none }
+
+  var trips = List<Trip>()
+  queue = pieces.sorted_by(piece => (-piece.cubic_feet, -piece.pounds))
+  for at, piece in queue {
+    invariant carries(trips, queue[..at], truck)
+
+    place(edit trips, piece, truck)
+  }
+
+  trips
+}
+
+fn place(edit trips: List<Trip>, piece: Piece, truck: Truck) {
+  proved require can_hold(truck, piece)
+  claim every other: Piece {
+    times_loaded(trips, other)
+      == times_loaded(old trips, other) + (if other == piece { 1 } else { 0 })
+  }
+
+  if trips.find_where(trip => trip.has_room_for(piece)) is some(at) {
+    trips[at].add(piece)
+  } else {
+    trips.push(Trip { truck, pieces: [piece], cubic_feet: piece.cubic_feet, pounds: piece.pounds })
+  }
+}
+
+// Whether the trips take each piece exactly once, and none is empty or over this truck's limits.
+pub spec fn carries(trips: [Trip], pieces: [Piece], truck: Truck) -> Bool {
+  is_within_limits = every trip in trips {
+    trip.truck == truck
+      and not trip.pieces.is_empty()
+      and trip.pieces.sum(piece => piece.cubic_feet) <= truck.cubic_feet
+      and trip.pieces.sum(piece => piece.pounds) <= truck.pounds
+  }
+
+  is_within_limits and every piece: Piece {
+    times_loaded(trips, piece) == pieces.count(other => other == piece)
+  }
+}
+
+spec fn times_loaded(trips: [Trip], piece: Piece) -> Int {
+  trips.sum(trip => trip.pieces.count(other => other == piece))
+}

@@ -1,0 +1,72 @@
+// Turns one team's work into hours and dollars, room by room.
+import ./crew { Movers }
+import ./job { Job }
+import ./rates { Truck }
+import ./tally { Tally }
+
+// Handling may go this much faster or slower than expected, in percent.
+const good_day = 90
+const slow_day = 120
+
+// Parking, ramps and straps, on each trip.
+const setup_minutes = 20
+
+pub data Range { low: Int, high: Int } where low <= high
+
+// A room's part of the quote, which includes its cartons.
+pub data RoomCharge { key room_id: Int, minutes: Range, dollars: Range }
+
+pub type Price {
+  pub readonly rooms: List<RoomCharge>,
+  pub readonly road_minutes: Int,
+  // The truck's fee, and the whole team's time on the road.
+  pub readonly road_dollars: Int,
+  pub readonly minutes: Range,
+  pub readonly dollars: Range,
+}
+  // The lines of a quote add up to its total, at both ends of the range.
+  claim @dollars.low == @rooms.sum(room => room.dollars.low) + @road_dollars
+  claim @dollars.high == @rooms.sum(room => room.dollars.high) + @road_dollars
+
+pub fn hourly(job: Job, truck: Truck, movers: Movers) -> Size {
+  movers * job.rates.mover_hourly + truck.hourly
+}
+
+pub fn price(job: Job, truck: Truck, movers: Movers, trips: Size) -> Price {
+  rate = hourly(job, truck, movers)
+  rooms = job.rooms.map(room => charge(room.id, tally.of_room(job, room), movers, rate))
+
+  // The truck drives back for each trip but the last.
+  road_minutes = trips * setup_minutes + max(2 * trips - 1, 0) * job.drive_minutes
+  road_dollars = truck.fee + cost(road_minutes, rate)
+
+  var minutes = Range { low: road_minutes, high: road_minutes }
+  var dollars = Range { low: road_dollars, high: road_dollars }
+  for room in rooms {
+    minutes = minutes.plus(room.minutes)
+    dollars = dollars.plus(room.dollars)
+  }
+
+  Price { rooms, road_minutes, road_dollars, minutes, dollars }
+}
+
+fn charge(room_id: Int, load: Tally, movers: Movers, rate: Size) -> RoomCharge {
+  seconds: Size = load.work.seconds()
+  minutes = Range {
+    low: (seconds * good_day).ceil_div(60 * crew.pace(movers)),
+    high: (seconds * slow_day).ceil_div(60 * crew.pace(movers)),
+  }
+
+  dollars = Range {
+    low: cost(minutes.low, rate) + load.carton_dollars,
+    high: cost(minutes.high, rate) + load.carton_dollars,
+  }
+
+  RoomCharge { room_id, minutes, dollars }
+}
+
+fn cost(minutes: Int, rate: Size) -> Int { (minutes * rate).ceil_div(60) }
+
+fn Range.plus(self, other: Range) -> Range {
+  Range { low: @low + other.low, high: @high + other.high }
+}

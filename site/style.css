@@ -8,6 +8,9 @@
   --paper: light-dark(#f8f3e9, #171614);
   --outline: light-dark(#3b3129, #e6dccb);
   --tape: #f2b544;
+  --page-width: 90rem;
+  --gutter: clamp(0.75rem, 2vw, 1.5rem);
+  --pop: pop 220ms ease-out;
 }
 
 .picture {
@@ -18,4 +21,22 @@
   stroke-width: 1.4;
   stroke-linecap: round;
   stroke-linejoin: round;
+}
+
+h2 { font-size: 1.6rem; }
+
+.eyebrow {
+  color: var(--muted-foreground);
+  font: 600 0.72rem var(--font-sans);
+  letter-spacing: 0.08em;
+  text-transform: uppercase;
+}
+
+@keyframes pop {
+  from { scale: 0.4; }
+  70% { scale: 1.15; }
+}
+
+@media (prefers-reduced-motion: reduce) {
+  :root { --pop: none; }
 }

@@ -1,13 +1,16 @@
-import ./catalog { Kind }
-import ./drawings { Picture }
+import icons { Icon }
+import site
+import ./totals_bar { TotalsBar }
+import ./walkthrough { Walkthrough }
+
+const config = site.Config { base: "./" }
 
 view Page() {
-  <main class="flow">
-    <h1>"Room by Room"</h1>
-    <div class="row">
-      for kind in Kind.all {
-        <figure><Picture article={:stock(kind)}/><figcaption>{kind.label}</figcaption></figure>
-      }
-    </div>
-  </main>
+  <div class="page">
+    <header class="top">
+      <h1><Icon name={icons.package_open}/>"Room by Room"</h1>
+    </header>
+    <main><Walkthrough/></main>
+    <TotalsBar/>
+  </div>
 }

@@ -1,0 +1,9 @@
+// Steps and questions that the page tests share.
+import test_tabs { BrowserTab, css }
+
+pub fn tap(tab: BrowserTab, labels: [Str]) {
+  for label in labels { tab.click("Add {label}") }
+}
+
+// The volume, weight and cartons, and then the trips, hours and price.
+pub fn totals(tab: BrowserTab) -> List<Text> { tab.texts(css(".totals dd")) }

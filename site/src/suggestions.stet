@@ -1,0 +1,69 @@
+// Which parts of the catalog to offer.
+import text_search
+import ./catalog { Kind }
+import ./room { RoomKind }
+
+pub fn usual_in(room: RoomKind) -> List<Kind> {
+  match room {
+    :living => [
+      :sofa, :loveseat, :sleeper_sofa, :armchair, :coffee_table, :side_table, :television,
+      :bookcase, :floor_lamp, :rug, :plant, :upright_piano, :books, :pictures, :toys,
+      :odds_and_ends,
+    ]
+    :kitchen => [
+      :refrigerator, :stove, :microwave, :freezer, :dining_table, :chair, :stool, :plant, :dishes,
+      :pots, :pantry, :odds_and_ends,
+    ]
+    :dining => [
+      :dining_table, :chair, :china_cabinet, :sideboard, :rug, :floor_lamp, :plant, :grand_piano,
+      :dishes, :linens, :pictures, :odds_and_ends,
+    ]
+    :bedroom => [
+      :king_bed, :queen_bed, :twin_bed, :nightstand, :dresser, :armoire, :armchair, :television,
+      :closet, :shoes, :linens, :books, :pictures, :odds_and_ends,
+    ]
+    :kids => [
+      :twin_bed, :bunk_bed, :crib, :dresser, :desk, :chair, :bookcase, :rug, :closet, :toys, :books,
+      :odds_and_ends,
+    ]
+    :office => [
+      :desk, :office_chair, :file_cabinet, :bookcase, :armchair, :floor_lamp, :sleeper_sofa, :safe,
+      :computer, :books, :pictures, :odds_and_ends,
+    ]
+    :bathroom => [:side_table, :stool, :plant, :toiletries, :linens, :pictures, :odds_and_ends]
+    :laundry => [:washer, :dryer, :freezer, :shelving, :linens, :closet, :odds_and_ends]
+    :garage => [
+      :workbench, :shelving, :bicycle, :mower, :grill, :patio_table, :chair, :freezer, :tools,
+      :toys, :odds_and_ends,
+    ]
+    :storage => [
+      :shelving, :treadmill, :pool_table, :safe, :bicycle, :freezer, :rug, :file_cabinet, :tools,
+      :books, :closet, :odds_and_ends,
+    ]
+  }
+}
+
+// Other words that a mover might search by.
+table other_names(kind: Kind) -> Str {
+  :sofa or :loveseat or :sleeper_sofa => "couch"
+  :television                         => "television"
+  :bookcase                           => "bookshelf"
+  :refrigerator                       => "fridge"
+  :stove                              => "oven, range"
+  :washer                             => "washing machine"
+  :armoire or :closet                 => "wardrobe"
+  :dresser                            => "chest of drawers"
+  :shelving                           => "shelves"
+  :bicycle                            => "bike"
+  :rug                                => "carpet"
+  :odds_and_ends                      => "box, carton"
+  else                                => ""
+}
+
+pub fn search(typed: Str) -> List<Kind> {
+  Kind.all.filter(kind => text_search.contains("{kind.label}, {other_names(kind)}", typed.trim()))
+}
+
+test "everything in the catalog is usual in some room" {
+  for kind in Kind.all { expect RoomKind.all.any(room => usual_in(room).has(kind)) }
+}

@@ -1,0 +1,26 @@
+// The page's state: the job that's open, and all that follows from it.
+import storage
+import ./item { Item }
+import ./job { Job }
+import ./plans
+import ./rates { Rates }
+import ./room { Room }
+import ./tally
+
+live saved = storage.slot("estimates", Job(Rates {}), area: :unsent)
+var room_id = 1
+
+pub live job = @saved.value
+pub live total = tally.of_job(@job)
+pub live comparison = plans.compare(@job)
+
+// The room that the mover is standing in, or the first if that has gone.
+pub live room: Room? = @job.room(@room_id) else @job.rooms.first()
+
+pub fn enter_room(id: Int) { @room_id = id }
+
+pub fn change(make_change: pure fn(edit Job)) { @saved.change(make_change) }
+
+pub fn change_room(id: Int, make_change: pure fn(edit Room)) {
+  change(it => it.change_room(id, make_change))
+}

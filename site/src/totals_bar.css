@@ -1,0 +1,20 @@
+.totals { position: sticky; bottom: 0; z-index: 5; background: #143c39; color: white; }
+
+dl {
+  display: flex;
+  align-items: center;
+  gap: 0 clamp(0.7rem, 3.5vw, 3rem);
+  max-width: var(--page-width);
+  margin: 0 auto;
+  padding: 0.55rem var(--gutter);
+}
+dl > div { display: block; white-space: nowrap; }
+dt { color: #b5d3cf; font-size: 0.75rem; }
+dd { margin: 0; font-size: clamp(0.8rem, 3.4vw, 1.15rem); font-weight: 600; font-variant-numeric: tabular-nums; }
+
+.price { margin-inline-start: auto; text-align: end; }
+.price dd { color: var(--tape); }
+
+@media print {
+  .totals { display: none; }
+}

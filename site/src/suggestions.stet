@@ -3,6 +3,7 @@ import text_search
 import ./catalog { Kind }
 import ./room { RoomKind }
 
+// The first of them also serves as the room's emblem.
 pub fn usual_in(room: RoomKind) -> List<Kind> {
   match room {
     :living => [
@@ -30,7 +31,7 @@ pub fn usual_in(room: RoomKind) -> List<Kind> {
       :desk, :office_chair, :file_cabinet, :bookcase, :armchair, :floor_lamp, :sleeper_sofa, :safe,
       :computer, :books, :pictures, :odds_and_ends,
     ]
-    :bathroom => [:side_table, :stool, :plant, :toiletries, :linens, :pictures, :odds_and_ends]
+    :bathroom => [:toiletries, :side_table, :stool, :plant, :linens, :pictures, :odds_and_ends]
     :laundry => [:washer, :dryer, :freezer, :shelving, :linens, :closet, :odds_and_ends]
     :garage => [
       :workbench, :shelving, :bicycle, :mower, :grill, :patio_table, :chair, :freezer, :tools,

@@ -4,7 +4,7 @@ import ./item { Item }
 import ./job { Job }
 import ./plans
 import ./rates { Rates }
-import ./room { Room }
+import ./room { Floor, Room, RoomKind }
 import ./tally
 
 live saved = storage.slot("estimates", Job(Rates {}), area: :unsent)
@@ -23,4 +23,10 @@ pub fn change(make_change: pure fn(edit Job)) { @saved.change(make_change) }
 
 pub fn change_room(id: Int, make_change: pure fn(edit Room)) {
   change(it => it.change_room(id, make_change))
+}
+
+// Adds a room, and walks into it.
+pub fn add_room(kind: RoomKind, floor: Floor) {
+  change(it => it.add_room(kind, floor))
+  if @job.rooms.last() is some(added) { @room_id = added.id }
 }

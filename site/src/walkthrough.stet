@@ -1,19 +1,42 @@
 // The first step, where the mover goes from room to room.
+import icons { Icon }
+import ./house { House }
+import ./room { Room }
+import ./room_dialogs { AddRoom, EditRoom }
 import ./survey
 import ./tiles { Tiles }
 
 pub view Walkthrough() {
+  var is_adding_room = false
+
   <div class="walkthrough">
+    <section class="home stack">
+      <House/>
+      <button on.click={@is_adding_room = true}><Icon name={icons.plus}/>"Add a room"</button>
+    </section>
     if survey.room is some(room) {
-      <section class="catalog stack">
-        <header class="row">
-          <hgroup>
-            <h2>{room.name}</h2>
-            <p>"{room.floor.label} · tap each thing that you see"</p>
-          </hgroup>
-        </header>
-        <Tiles key={room.id} room={room}/>
-      </section>
+      <Catalog key={room.id} room={room}/>
+    } else {
+      <p class="empty">"This home has no rooms yet. Add one to start the inventory."</p>
     }
   </div>
+  if @is_adding_room { <AddRoom on.close={@is_adding_room = false}/> }
+}
+
+view Catalog(room: Room) {
+  var is_editing = false
+
+  <section class="catalog stack">
+    <header class="row">
+      <hgroup>
+        <h2>{room.name}</h2>
+        <p>"{room.floor.label} · tap each thing that you see"</p>
+      </hgroup>
+      <button class="ghost end" aria-label="Edit room" on.click={@is_editing = true}>
+        <Icon name={icons.pencil}/>"Edit"
+      </button>
+    </header>
+    <Tiles room={room}/>
+  </section>
+  if @is_editing { <EditRoom room={room} on.close={@is_editing = false}/> }
 }

@@ -1,0 +1,73 @@
+// Adding a room, and renaming, moving or removing one.
+import widgets/dialog
+import ./drawings { Picture }
+import ./room { Floor, Room, RoomKind }
+import ./suggestions
+import ./survey
+
+pub view AddRoom(on.close) {
+  // The next room is most likely on the floor that the mover is on.
+  var floor: Floor = survey.room?.floor else :ground
+
+  fn add(kind: RoomKind) {
+    survey.add_room(kind, @floor)
+    on.close()
+  }
+
+  <dialog.Dialog aria-label="New room" on.close={on.close()}>
+    <div class="stack">
+      <h2>"Which room is next?"</h2>
+      <FloorField floor={edit @floor}/>
+      <div class="kinds">
+        for kind in RoomKind.all {
+          <button on.click={add(kind)}>
+            <Picture article={:stock(suggestions.usual_in(kind)[0])}/>{kind.label}
+          </button>
+        }
+      </div>
+      <button class="ghost" on.click={on.close()}>"Cancel"</button>
+    </div>
+  </dialog.Dialog>
+}
+
+pub view EditRoom(room: Room, on.close) {
+  var name = room.name
+  var floor = room.floor
+
+  fn save(new_name: Str, new_floor: Floor) {
+    survey.change_room(room.id, it => {
+      it.name = new_name
+      it.floor = new_floor
+    })
+
+    on.close()
+  }
+
+  fn remove(id: Int) {
+    on.close()
+    survey.change(job => job.rooms.retain(other => other.id != id))
+  }
+
+  <dialog.Dialog aria-label="This room" on.close={on.close()}>
+    <form on.submit={save(@name.trim(), @floor)}>
+      <h2>"Edit this room"</h2>
+      <label>"Name" <input maxlength="40" value={edit @name}/></label>
+      <FloorField floor={edit @floor}/>
+      <footer>
+        <button type="button" class="ghost danger" on.click={remove(room.id)}>"Remove room"</button>
+        <button type="button" on.click={on.close()}>"Cancel"</button>
+        <button class="primary" disabled={@name.is_blank()}>"Save"</button>
+      </footer>
+    </form>
+  </dialog.Dialog>
+}
+
+view FloorField(edit floor: Floor) {
+  <label>
+    "Floor"
+    <select aria-label="Floor" value={edit @floor}>
+      for choice in Floor.all { <option value={choice.name}>{choice.label}</option> }
+    </select>
+    <small>"The ground floor is the one with the home's own front door."</small>
+  </label>
+}

@@ -23,7 +23,7 @@
   stroke-linejoin: round;
 }
 
-h2 { font-size: 1.6rem; }
+h2 { font-family: var(--font-heading); font-size: 1.7rem; }
 
 .eyebrow {
   color: var(--muted-foreground);

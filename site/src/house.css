@@ -23,12 +23,12 @@
 /* A room's size doesn't depend on what's in it, so that nothing shifts under a finger that's tapping. */
 .room {
   display: flex;
-  flex: 1 1 40%;
+  flex: 1 1 30%;
   flex-direction: column;
   align-items: stretch;
   justify-content: space-between;
   min-width: 0;
-  height: 5.5rem;
+  height: 6rem;
   padding: 0.35rem 0.45rem 0;
   border-radius: 0;
   background: color-mix(in srgb, var(--room) 24%, var(--card));
@@ -37,9 +37,9 @@
 .room[aria-pressed="true"] { box-shadow: inset 0 0 0 3px var(--primary-text); }
 .room[aria-pressed="true"] b { background: var(--primary); color: var(--primary-foreground); }
 
-.sign { display: flex; align-items: baseline; justify-content: space-between; gap: 0.25rem; white-space: nowrap; }
+.sign { display: flex; flex-wrap: wrap; align-items: baseline; justify-content: space-between; white-space: nowrap; }
 .sign b { overflow: hidden; padding: 0 0.3rem; border-radius: 0.3rem; font-size: 0.8rem; text-overflow: ellipsis; }
-.sign small { color: inherit; font-size: 0.7rem; }
+.sign small { padding-inline: 0.3rem; color: inherit; font-size: 0.7rem; }
 
 .furniture { --picture-size: 2.6rem; display: flex; justify-content: center; padding-inline: 0.75rem; overflow: hidden; }
 .furniture span { display: flex; flex: 0 1 2.6rem; justify-content: center; min-width: 0; margin-bottom: -1px; animation: var(--pop); }
@@ -47,5 +47,5 @@
 
 @media (max-width: 45rem) {
   .above-ground { padding-top: 0.5rem; }
-  .room { height: 4.5rem; }
+  .room { height: 5.25rem; }
 }

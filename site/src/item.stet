@@ -106,3 +106,7 @@ pub fn Item.leave_behind(edit self, staying: Count) {
 
   @staying = min(staying, @count)
 }
+
+pub fn Item.add_one(edit self) {
+  if @count < max_count { @count += 1 }
+}

@@ -25,6 +25,10 @@ pub fn change_room(id: Int, make_change: pure fn(edit Room)) {
   change(it => it.change_room(id, make_change))
 }
 
+pub fn change_item(in_room: Int, id: Int, make_change: pure fn(edit Item)) {
+  change_room(in_room, it => it.change_item(id, make_change))
+}
+
 // Adds a room, and walks into it.
 pub fn add_room(kind: RoomKind, floor: Floor) {
   change(it => it.add_room(kind, floor))

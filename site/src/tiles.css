@@ -1,5 +1,5 @@
 .finder { display: flex; gap: 0.5rem; }
-.finder .input { flex: 1; min-width: 0; }
+.finder input { flex: 1; min-width: 0; }
 
 .tiles { display: grid; grid-template-columns: repeat(auto-fill, minmax(6rem, 1fr)); gap: 0.5rem; }
 

@@ -1,5 +1,4 @@
 // The furniture and contents that a mover taps to add to a room.
-import icons { Icon }
 import ./catalog { Kind }
 import ./drawings { Picture }
 import ./room { Room }
@@ -17,15 +16,12 @@ pub view Tiles(room: Room) {
   }
 
   <div class="finder">
-    <div class="input">
-      <Icon name={icons.search}/>
-      <input
-        type="search"
-        aria-label="Search the catalog"
-        placeholder="Piano, fridge, bike…"
-        value={edit @search}
-      />
-    </div>
+    <input
+      type="search"
+      aria-label="Search the catalog"
+      placeholder="Piano, fridge, bike…"
+      value={edit @search}
+    />
     <button aria-pressed={@shows_all} on.click={@shows_all = not @shows_all}>"Show all"</button>
   </div>
   if @offered.is_empty() { <p class="empty">"The catalog has nothing by that name."</p> }

@@ -1,6 +1,7 @@
 // The first step, where the mover goes from room to room.
 import icons { Icon }
 import ./house { House }
+import ./item_list { ItemList }
 import ./room { Room }
 import ./room_dialogs { AddRoom, EditRoom }
 import ./survey
@@ -16,6 +17,7 @@ pub view Walkthrough() {
     </section>
     if survey.room is some(room) {
       <Catalog key={room.id} room={room}/>
+      <ItemList key={room.id} room={room}/>
     } else {
       <p class="empty">"This home has no rooms yet. Add one to start the inventory."</p>
     }

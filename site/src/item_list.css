@@ -1,0 +1,32 @@
+.found-here { display: block; padding: 0.9rem 0.9rem 0.2rem; outline: none; }
+header { display: flex; flex-wrap: wrap; align-items: baseline; justify-content: space-between; gap: 0 1rem; padding-bottom: 0.6rem; }
+
+.nothing { display: grid; justify-items: center; gap: 0.75rem; padding: 1.5rem 1.5rem 2rem; text-align: center; }
+
+ul { margin: 0; padding: 0; list-style: none; }
+li {
+  --picture-size: 2.5rem;
+  display: grid;
+  grid-template-columns: auto minmax(0, 1fr) auto;
+  align-items: center;
+  gap: 0.35rem 0.6rem;
+  margin: 0;
+  padding: 0.55rem 0;
+  border-top: 1px solid var(--border);
+}
+
+.thumbnail { display: flex; }
+.about b { margin-inline-end: 0.4rem; overflow-wrap: anywhere; }
+.about small { display: block; }
+.stays .thumbnail { opacity: 0.35; filter: grayscale(1); }
+.stays .about b { color: var(--muted-foreground); text-decoration: line-through; }
+
+.stepper { display: flex; align-items: center; touch-action: manipulation; }
+.stepper b { min-width: 1.75rem; text-align: center; }
+
+.options { display: flex; flex-wrap: wrap; grid-column: 1 / -1; align-items: center; gap: 0.35rem; }
+.options select, .toggle { width: auto; height: 2rem; min-height: 0; padding-block: 0; border-color: var(--border); border-radius: 1rem; font-size: 0.8rem; }
+.toggle { display: flex; align-items: center; gap: 0.4rem; padding-inline: 0.6rem; border: 1px solid var(--border); }
+.toggle input { margin: 0; }
+.toggle:has(:checked) { border-color: var(--primary-text); }
+.more { margin-inline-start: auto; }

@@ -1,0 +1,56 @@
+import test_tabs { css, open_tab }
+import ./steps { tap, totals }
+
+with test_tabs
+
+test "a bookcase that stays takes its cartons and its time out of the estimate" {
+  tab = open_tab("/")
+  tap(tab, ["Sofa"])
+  sofa_alone = totals(tab)
+  tap(tab, ["Bookcase"])
+  tab.click("Take apart Bookcase")
+  tab.click("Bookcase stays behind")
+  expect totals(tab) == sofa_alone
+  expect tab.texts(css(".about small")) == ["Not in the estimate", "50 cu ft · 180 lb"]
+  expect tab.count(css(".house .stays")) == 1
+
+  // Taking it apart adds 1,200 seconds to the 6,620.
+  tab.click("Bookcase stays behind")
+  expect totals(tab) == ["82 cu ft", "500 lb", "6", "1 trip", "1½ – 2 h", "$332 – $380"]
+}
+
+test "some of a line can stay" {
+  tab = open_tab("/")
+  tap(tab, ["Bookcase", "Bookcase"])
+  tab.click("One more Bookcase")
+  tab.type("Bookcase stays behind", "2 stay")
+  expect tab.texts(css(".about small")) == ["32 cu ft · 320 lb · 6 book cartons"]
+  tab.click("One fewer Bookcase")
+  expect tab.texts(css(".stepper b")) == ["2"] and totals(tab)[0] == "0 cu ft"
+}
+
+test "how full a thing is sets its cartons" {
+  tab = open_tab("/")
+  tap(tab, ["Bookcase", "Rug"])
+  tab.type("How full is Bookcase", "Crammed")
+  expect tab.texts(css(".found-here header small")) == ["46 cu ft · 480 lb · 9 cartons"]
+}
+
+test "a piano calls for four movers until it's left behind" {
+  tab = open_tab("/")
+  tap(tab, ["Rug", "Upright piano"])
+  expect tab.is_visible("Needs 4 movers") and tab.is_visible("4 movers")
+  tab.click("Upright piano stays behind")
+  expect not tab.is_visible("Needs 4 movers") and tab.is_visible("2 movers")
+}
+
+test "a line can be moved to another room, or removed" {
+  tab = open_tab("/")
+  tap(tab, ["Rug", "Sofa", "Sofa"])
+  tab.click("More for Rug")
+  tab.click("Move to Kitchen")
+  expect tab.texts(css(".sign small")) == ["100 cu ft", "8 cu ft"]
+  tab.click("More for Sofa")
+  tab.click("Remove from the list")
+  expect totals(tab)[0] == "8 cu ft"
+}

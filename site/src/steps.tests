@@ -7,3 +7,11 @@ pub fn tap(tab: BrowserTab, labels: [Str]) {
 
 // The volume, weight and cartons, and then the trips, hours and price.
 pub fn totals(tab: BrowserTab) -> List<Text> { tab.texts(css(".totals dd")) }
+
+pub fn add_custom(tab: BrowserTab, name: Str, cubic_feet: Str, pounds: Str) {
+  tab.click("Something else")
+  tab.type("Name", name)
+  tab.type("Cubic feet", cubic_feet)
+  tab.type("Pounds", pounds)
+  tab.click("Add it")
+}

@@ -1,5 +1,7 @@
 // The furniture and contents that a mover taps to add to a room.
+import icons { Icon }
 import ./catalog { Kind }
+import ./custom_item { CustomItem }
 import ./drawings { Picture }
 import ./room { Room }
 import ./suggestions
@@ -9,6 +11,7 @@ import ./wording
 pub view Tiles(room: Room) {
   var search = ""
   var shows_all = false
+  var is_describing = false
   live offered = if @shows_all or not @search.is_blank() {
     suggestions.search(@search)
   } else {
@@ -27,6 +30,10 @@ pub view Tiles(room: Room) {
   if @offered.is_empty() { <p class="empty">"The catalog has nothing by that name."</p> }
   <Shelf title="Furniture" kinds={@offered.filter(kind => not kind.is_loose())} room={room}/>
   <Shelf title="Loose contents" kinds={@offered.filter(kind => kind.is_loose())} room={room}/>
+  <button on.click={@is_describing = true}><Icon name={icons.ruler}/>"Something else"</button>
+  if @is_describing {
+    <CustomItem room_id={room.id} first_name={@search.trim()} on.close={@is_describing = false}/>
+  }
 }
 
 view Shelf(title: Str, kinds: List<Kind>, room: Room) {

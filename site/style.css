@@ -7,6 +7,7 @@
   --radius: 0.6rem;
   --paper: light-dark(#f8f3e9, #171614);
   --outline: light-dark(#3b3129, #e6dccb);
+  --sky: linear-gradient(light-dark(#cfe6ec, #16242e), light-dark(#eef5ee, #24343a));
   --tape: #f2b544;
   --page-width: 90rem;
   --gutter: clamp(0.75rem, 2vw, 1.5rem);
@@ -40,3 +41,7 @@ h2 { font-family: var(--font-heading); font-size: 1.7rem; }
 @media (prefers-reduced-motion: reduce) {
   :root { --pop: none; }
 }
+
+/* A bar whose child's width is the share that it shows. */
+.track { display: flex; height: 0.6rem; overflow: hidden; border-radius: 1rem; background: var(--muted); }
+.track > * { background: var(--primary-text); }

@@ -6,6 +6,15 @@ main { flex: 1; padding-bottom: 2rem; }
 
 h1 { display: flex; align-items: center; gap: 0.5rem; color: var(--primary-text); font-size: 1.4rem; }
 
+.steps { gap: 0; padding: 0.2rem; border: 1px solid var(--border); border-radius: 2rem; background: var(--card); box-shadow: none; }
+.steps :global([role="tab"]) { flex: auto; justify-content: center; height: 2.25rem; min-height: 0; margin: 0; padding: 0 clamp(0.5rem, 1.8vw, 1.25rem); border: 0; border-radius: 2rem; box-shadow: none; }
+.steps :global([aria-selected="true"]) { background: var(--primary); color: var(--primary-foreground); }
+.panel { margin: 0; padding: 0; }
+
+@media (max-width: 55rem) {
+  .steps { order: 1; width: 100%; }
+}
+
 @media print {
   .page { display: block; min-height: 0; background: none; }
   .top { display: none; }

@@ -2,7 +2,7 @@
 
 .above-ground {
   padding: 1.25rem 1.25rem 0;
-  background: linear-gradient(light-dark(#cfe6ec, #16242e), light-dark(#eef5ee, #24343a));
+  background: var(--sky);
 }
 .below-ground { padding: 0 1.25rem 1.1rem; background: linear-gradient(#7db56b 0.5rem, light-dark(#c9ab84, #3a2f24) 0); }
 

@@ -1,0 +1,113 @@
+// The second step: the stairs and the carry at each home, and the drive between them.
+import ./doorway { Doorway }
+import ./job { Access, max_carry_feet, max_drive_minutes, max_flights }
+import ./survey
+import ./tally { free_carry_feet, stretch_feet }
+import ./wording
+import ./work_chart { WorkChart }
+
+pub view Route() {
+  job = survey.job
+
+  <div class="route">
+    <Home
+      title="Old home"
+      access={job.origin}
+      on.change={survey.change(it => it.origin = copy value)}
+    />
+    <Home
+      title="New home"
+      access={job.destination}
+      on.change={survey.change(it => it.destination = copy value)}
+    />
+    <section class="card stack">
+      <h2>"The move"</h2>
+      <label>
+        <span>"Drive, one way" <b>{wording.time(job.drive_minutes)}</b></span>
+        <input
+          type="range"
+          aria-label="Drive in minutes"
+          min="0"
+          max={max_drive_minutes}
+          step="5"
+          value={job.drive_minutes}
+          on.input={survey.change(it => it.drive_minutes = value)}
+        />
+      </label>
+      <label>
+        <input
+          type="checkbox"
+          role="switch"
+          checked={job.does_crew_pack}
+          on.change={survey.change(it => it.does_crew_pack = checked)}
+        />
+        "The crew brings the cartons and packs them"
+      </label>
+      <label>
+        <input
+          type="checkbox"
+          role="switch"
+          checked={job.is_new_home_one_level}
+          on.change={survey.change(it => it.is_new_home_one_level = checked)}
+        />
+        "The new home is all on one level"
+      </label>
+      <small class="muted">
+        "Stairs inside come from each room's floor. Unless the new home is on one level, things go to the same floor there."
+      </small>
+    </section>
+    <WorkChart work={survey.total.work}/>
+  </div>
+}
+
+view Home(title: Str, access: Access, on.change: Access) {
+  <section class="card stack">
+    <h2>{title}</h2>
+    <Doorway access={access}/>
+    <input
+      aria-label="{title} address"
+      placeholder="Address"
+      maxlength="120"
+      value={access.address}
+      on.input={on.change(Access { ..access, address: value })}
+    />
+    <label>
+      <span>"Stairs to the front door" <b>{access.flights.with_noun("flight", "flights")}</b></span>
+      <input
+        type="range"
+        aria-label="{title} flights"
+        min="0"
+        max={max_flights}
+        value={access.flights}
+        on.input={on.change(Access { ..access, flights: value })}
+      />
+    </label>
+    <label>
+      <span>
+        "Carry to the truck"
+        if access.carry_feet > free_carry_feet { <span class="badge warning">"Long carry"</span> }
+        <b>"{access.carry_feet} ft"</b>
+      </span>
+      <input
+        type="range"
+        aria-label="{title} carry in feet"
+        min="0"
+        max={max_carry_feet}
+        step={stretch_feet}
+        value={access.carry_feet}
+        on.input={on.change(Access { ..access, carry_feet: value })}
+      />
+    </label>
+    <label>
+      <input
+        type="checkbox"
+        role="switch"
+        aria-label="{title} has an elevator"
+        disabled={access.flights == 0}
+        checked={access.has_elevator}
+        on.change={on.change(Access { ..access, has_elevator: checked })}
+      />
+      "There's an elevator, which counts as one flight"
+    </label>
+  </section>
+}

@@ -1,0 +1,55 @@
+import test_tabs { BrowserTab, css, open_tab }
+import ./steps { tap, totals }
+
+with test_tabs
+
+// With its two cartons, an armoire is 71 cubic feet and 310 pounds.
+fn open_with_armoire() -> BrowserTab {
+  tab = open_tab("/")
+  tab.click("Go to Bedroom")
+  tap(tab, ["Armoire"])
+  tab.click("Stairs & route")
+  tab
+}
+
+fn work(tab: BrowserTab) -> List<Text> { tab.texts(css(".work b")) }
+
+test "stairs and long carries add time, and are drawn" {
+  tab = open_with_armoire()
+  expect work(tab) == ["57 min", "12 min", "1 h", "0 min", "0 min"]
+  tab.type("Old home flights", "2")
+  tab.type("New home flights", "4")
+  tab.type("New home carry in feet", "250")
+  expect work(tab) == ["57 min", "12 min", "1 h", "31 min", "19 min"]
+  expect tab.count(css(".flight")) == 6 and tab.texts(css(".carry text")) == ["25 ft", "250 ft"]
+  expect tab.count(css(".badge", text: "Long carry")) == 1
+
+  tab.click("New home has an elevator")
+  expect work(tab)[3] == "16 min" and tab.count(css(".elevator")) == 1
+}
+
+test "a customer who packs saves the packing time, but the cartons still go" {
+  tab = open_with_armoire()
+  tab.click("The crew brings the cartons and packs them")
+  expect work(tab)[..2] == ["57 min", "0 min"]
+  expect totals(tab)[..3] == ["71 cu ft", "310 lb", "2"]
+}
+
+test "a new home on one level halves the stairs indoors" {
+  tab = open_with_armoire()
+  tab.click("Rooms")
+  tab.click("Edit room")
+  tab.type("Floor", "Third floor")
+  tab.click("Save")
+  tab.click("Stairs & route")
+  expect work(tab)[3] == "21 min"
+  tab.click("The new home is all on one level")
+  expect work(tab)[3] == "11 min"
+}
+
+test "an hour more on the road costs an hour of the team" {
+  tab = open_with_armoire()
+  expect totals(tab)[5] == "$346 – $392"
+  tab.type("Drive in minutes", "80")
+  expect totals(tab)[5] == "$491 – $537"
+}

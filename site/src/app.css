@@ -4,11 +4,12 @@
 .top { display: flex; flex-wrap: wrap; align-items: center; justify-content: space-between; gap: 0.5rem; }
 main { flex: 1; padding-bottom: 2rem; }
 
-h1 { display: flex; align-items: center; gap: 0.5rem; color: var(--primary-text); font-size: 1.4rem; }
+h1 { display: flex; margin: 0; align-items: center; gap: 0.5rem; color: var(--primary-text); font-size: 1.4rem; }
 
 .steps { gap: 0; padding: 0.2rem; border: 1px solid var(--border); border-radius: 2rem; background: var(--card); box-shadow: none; }
 .steps :global([role="tab"]) { flex: auto; justify-content: center; height: 2.25rem; min-height: 0; margin: 0; padding: 0 clamp(0.5rem, 1.8vw, 1.25rem); border: 0; border-radius: 2rem; box-shadow: none; }
 .steps :global([aria-selected="true"]) { background: var(--primary); color: var(--primary-foreground); }
+.tools { display: flex; }
 .panel { margin: 0; padding: 0; }
 
 @media (max-width: 55rem) {

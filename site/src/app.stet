@@ -1,6 +1,8 @@
 import icons { Icon }
 import site
+import widgets/dialog
 import widgets/tabs
+import ./estimates { Estimates }
 import ./route { Route }
 import ./totals_bar { TotalsBar }
 import ./walkthrough { Walkthrough }
@@ -28,6 +30,7 @@ view Page() {
       >
         view label(each_step) { {each_step.label} }
       </tabs.Tabs>
+      <Tools/>
     </header>
     <main>
       <tabs.Panel id="steps" class="panel">
@@ -38,5 +41,20 @@ view Page() {
       </tabs.Panel>
     </main>
     <TotalsBar/>
+    <dialog.ConfirmDialog/>
   </div>
+}
+
+view Tools() {
+  var shows_estimates = false
+
+  <div class="tools">
+    <button class="ghost" aria-label="Estimates" on.click={@shows_estimates = true}>
+      <Icon name={icons.folder_open}/>
+      <span class="wide-only">"Estimates"</span>
+    </button>
+  </div>
+  if @shows_estimates {
+    <Estimates on.start={@step = :rooms} on.close={@shows_estimates = false}/>
+  }
 }

@@ -1,9 +1,11 @@
 // The first step, where the mover goes from room to room.
 import icons { Icon }
+import ./binder
 import ./house { House }
 import ./item_list { ItemList }
 import ./room { Room }
 import ./room_dialogs { AddRoom, EditRoom }
+import ./sample
 import ./survey
 import ./tiles { Tiles }
 
@@ -12,8 +14,23 @@ pub view Walkthrough() {
 
   <div class="walkthrough">
     <section class="home stack">
+      <input
+        class="customer"
+        aria-label="Customer"
+        placeholder="Whose home is this?"
+        maxlength="80"
+        value={survey.job.customer}
+        on.input={survey.change(it => it.customer = copy value)}
+      />
       <House/>
-      <button on.click={@is_adding_room = true}><Icon name={icons.plus}/>"Add a room"</button>
+      <div class="row">
+        <button on.click={@is_adding_room = true}><Icon name={icons.plus}/>"Add a room"</button>
+        if binder.is_blank(survey.job) {
+          <button class="link end" on.click={survey.start(sample.home(survey.job.rates))}>
+            "See a sample home"
+          </button>
+        }
+      </div>
     </section>
     if survey.room is some(room) {
       <Catalog key={room.id} room={room}/>

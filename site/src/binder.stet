@@ -1,0 +1,29 @@
+// A mover's estimates: the one that's open, and the earlier ones.
+import json { Json }
+import ./job { Job }
+
+pub data Binder { open: Job, filed: List<Job> = [] }
+
+pub Binder is Json
+
+// Opens another job. The one that was open is filed, unless nothing was ever written in it.
+pub fn Binder.start(edit self, take job: Job) {
+  claim @open == old job
+  claim @filed == (if is_blank(old @open) { old @filed } else { [old @open] + old @filed })
+
+  previous = replace(edit @open, job)
+  if not is_blank(previous) { @filed.insert(0, previous) }
+}
+
+pub fn Binder.reopen(edit self, job: Job) {
+  at = @filed.find(job) else return
+  found = @filed.remove(at)
+  @start(found)
+}
+
+pub fn Binder.discard(edit self, job: Job) {
+  at = @filed.find(job) else return
+  _ = @filed.remove(at)
+}
+
+pub fn is_blank(job: Job) -> Bool { job == Job(job.rates) }

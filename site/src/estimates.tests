@@ -1,0 +1,45 @@
+import test_tabs { css, open_tab }
+import ./steps { tap, totals }
+
+with test_tabs
+
+test "a new estimate files the old one, which can be opened again" {
+  tab = open_tab("/")
+  tab.type("Customer", "Ada")
+  tap(tab, ["Sofa"])
+  tab.click("Stairs & route")
+  tab.click("Estimates")
+  tab.click("New estimate")
+  expect tab.value("Customer") == "" and totals(tab)[0] == "0 cu ft"
+
+  tab.reload()
+  tab.click("Estimates")
+  expect tab.texts(css(".list small")) == ["3 rooms · 0 cu ft", "3 rooms · 50 cu ft"]
+  tab.click("Open Ada")
+  expect totals(tab)[0] == "50 cu ft"
+
+  // The blank one wasn't worth keeping.
+  tab.click("Estimates")
+  expect tab.texts(css(".list b")) == ["Ada"]
+}
+
+test "an estimate is deleted only once the mover agrees" {
+  tab = open_tab("/")
+  tab.type("Customer", "Ada")
+  tab.click("Estimates")
+  tab.click("Sample home")
+  tab.click("Estimates")
+  tab.click("Delete Ada")
+  tab.click("Cancel")
+  tab.click("Delete Ada")
+  tab.click("Delete")
+  expect tab.texts(css(".list b")) == ["The Alvarez family (sample)"]
+}
+
+test "two tabs add to the same estimate" {
+  (first, second) = (open_tab("/"), open_tab("/"))
+  tap(first, ["Sofa"])
+  tap(second, ["Rug"])
+  tap(first, ["Rug"])
+  expect totals(first)[0] == "66 cu ft" and totals(second)[0] == "66 cu ft"
+}

@@ -5,6 +5,7 @@ import widgets/tabs
 import ./estimates { Estimates }
 import ./route { Route }
 import ./totals_bar { TotalsBar }
+import ./trucks { Trucks }
 import ./walkthrough { Walkthrough }
 
 const config = site.Config { base: "./" }
@@ -12,6 +13,7 @@ const config = site.Config { base: "./" }
 table Step | label: Str {
   rooms    | "Rooms"
   route    | "Stairs & route"
+  trucks   | "Truck & crew"
 }
 
 var step = Step.rooms
@@ -37,6 +39,7 @@ view Page() {
         match @step {
           :rooms => <Walkthrough/>
           :route => <Route/>
+          :trucks => <Trucks/>
         }
       </tabs.Panel>
     </main>

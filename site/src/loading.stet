@@ -1,5 +1,5 @@
 // Puts each piece of furniture and each carton on a trip.
-import ./item { Item }
+import ./item { Article, Item }
 import ./job { Job }
 import ./rates { Truck }
 
@@ -99,4 +99,15 @@ pub spec fn carries(trips: [Trip], pieces: [Piece], truck: Truck) -> Bool {
 
 spec fn times_loaded(trips: [Trip], piece: Piece) -> Int {
   trips.sum(trip => trip.pieces.count(other => other == piece))
+}
+
+// A moving article that's too much for the truck, if there is one.
+pub fn misfit(job: Job, truck: Truck) -> Article? {
+  for room in job.rooms {
+    for item in room.items {
+      if item_pieces(item, room.id).any(piece => not can_hold(truck, piece)) { return item.article }
+    }
+  }
+
+  none
 }

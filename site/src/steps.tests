@@ -15,3 +15,8 @@ pub fn add_custom(tab: BrowserTab, name: Str, cubic_feet: Str, pounds: Str) {
   tab.type("Pounds", pounds)
   tab.click("Add it")
 }
+
+pub fn pick_team(tab: BrowserTab, truck: Str, movers: Int) {
+  tab.click("Truck & crew")
+  tab.click(css(".truck-{truck} .crew:nth-child({movers - 1})"))
+}

@@ -1,5 +1,6 @@
 // How figures are written, so that they read the same all over the page.
 import ./catalog { Carton }
+import ./plans { Plan }
 import ./pricing { Range }
 
 pub fn volume(cubic_feet: Int) -> Text { "{cubic_feet.with_commas()} cu ft" }
@@ -13,6 +14,10 @@ pub fn cartons_of(count: Int, carton: Carton) -> Text {
 }
 
 pub fn trips(count: Int) -> Text { count.with_noun("trip", "trips") }
+
+pub fn plan(chosen: Plan) -> Text {
+  "{chosen.team.truck.label}, {trips(chosen.trips.size)}, {chosen.team.movers} movers"
+}
 
 pub fn money(dollars: Int) -> Text { "${dollars.with_commas()}" }
 

@@ -1,0 +1,128 @@
+// The third step, which sets the two trucks side by side with each size of crew.
+import icons { Icon }
+import ./crew
+import ./job { Team }
+import ./loading
+import ./no_quote { NoQuote }
+import ./plans { Comparison, Plan, working_day_minutes }
+import ./rates { TruckSize }
+import ./survey
+import ./wording
+
+pub view Trucks() {
+  if survey.comparison is some(comparison) {
+    <div class="trucks">
+      <Verdict comparison={comparison}/>
+      for size in TruckSize.all { <TruckCard size={size} comparison={comparison}/> }
+    </div>
+  } else {
+    <NoQuote job={survey.job}/>
+  }
+}
+
+view Verdict(comparison: Comparison) {
+  best = comparison.recommended
+  day = "{working_day_minutes / 60}-hour day"
+
+  <header class="verdict">
+    <p class="eyebrow">"Recommended"</p>
+    <h2>{wording.plan(best)}</h2>
+    <p class="muted reason">
+      if best.fits_in_a_day() {
+        "It's the cheapest way to finish in a {day}."
+      } else {
+        "Nothing is sure to finish in a {day}, and this is the quickest."
+      }
+      if crew.needed(survey.job) > crew.smallest and crew.heaviest(survey.job) is some(heavy) {
+        " {heavy.name()} ({wording.weight(heavy.pounds())}) needs at least {crew.needed(survey.job)} movers."
+      }
+    </p>
+    if survey.job.preferred is some(pick) and pick != best.team {
+      <p class="alert pick" class.warning={pick != comparison.quoted.team} role="status">
+        <span>
+          if pick == comparison.quoted.team {
+            "The quote uses your pick: {wording.plan(comparison.quoted)}."
+          } else {
+            "The team that you picked can't do this move any more, so the quote uses the recommended one."
+          }
+        </span>
+        <button class="small" on.click={survey.change(job => job.preferred = none)}>
+          "Drop my pick"
+        </button>
+      </p>
+    }
+  </header>
+}
+
+view TruckCard(size: TruckSize, comparison: Comparison) {
+  truck = survey.job.rates.truck(size)
+  any_plan = comparison.plans.first_where(plan => plan.team.truck == size)
+
+  <section class="card stack truck-{size.name}">
+    <hgroup>
+      <h3>
+        {size.label} if any_plan is some(plan) { ", {wording.trips(plan.trips.size)}" }
+      </h3>
+      <p>"Holds {wording.volume(truck.cubic_feet)} and {wording.weight(truck.pounds)}"</p>
+    </hgroup>
+    if any_plan is some(plan) {
+      <div class="crews" role="group" aria-label="Crews for the {size.name} truck">
+        for movers in crew.smallest..=crew.largest {
+          <CrewChoice team={Team { truck: size, movers }} comparison={comparison}/>
+        }
+      </div>
+      <small class="muted">
+        "Each includes {wording.time(plan.price.road_minutes)} of driving and parking."
+      </small>
+    } else if loading.misfit(survey.job, truck) is some(bulky) {
+      <p class="empty">"{bulky.name()} is too much for this truck."</p>
+    }
+  </section>
+}
+
+view CrewChoice(team: Team, comparison: Comparison) {
+  offered = comparison.plans.first_where(plan => plan.team == team)
+  is_recommended = team == comparison.recommended.team
+
+  // Picking the recommended team goes back to following the recommendation.
+  pick: Team? = if is_recommended { none } else { team }
+
+  <button
+    class="plain crew"
+    disabled={offered is none}
+    aria-pressed={team == comparison.quoted.team}
+    on.click={survey.change(job => job.preferred = pick)}
+  >
+    <span class="who">
+      <b>"{team.movers} movers"</b>
+      <span class="people">
+        for _ in 0..team.movers { <Icon name={icons.user_round}/> }
+      </span>
+    </span>
+    if offered is some(plan) {
+      <Hours plan={plan} comparison={comparison}/>
+      <span class="cost">
+        <b>{wording.money_range(plan.price.dollars)}</b>
+        if is_recommended { <span class="badge primary">"Recommended"</span> }
+      </span>
+    } else {
+      <span class="refusal">"Too few for the heaviest item"</span>
+    }
+  </button>
+}
+
+view Hours(plan: Plan, comparison: Comparison) {
+  minutes = plan.price.minutes
+  longest = comparison.plans.map(other => other.price.minutes.high).max() else minutes.high
+
+  <span class="hours">
+    <span>
+      {wording.hours_range(minutes)}
+      if not plan.fits_in_a_day() { <small class="warning">" may take over a day"</small> }
+    </span>
+    <span class="track">
+      <span style.width="{100 * minutes.low / longest}%"></span>
+      <span class="maybe" style.width="{100 * (minutes.high - minutes.low) / longest}%"></span>
+    </span>
+  </span>
+}

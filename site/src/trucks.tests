@@ -1,0 +1,64 @@
+import test_tabs { css, open_tab }
+import ./steps { add_custom, pick_team, tap, totals }
+
+with test_tabs
+
+test "each crew that can lift a piano gets a price, and the others are refused" {
+  // The piano is 3,800 seconds of work. Four movers take 15 to 20 minutes, five 13 to 17, and six
+  // 11 to 15. Each team also spends 40 minutes on the road.
+  tab = open_tab("/")
+  tap(tab, ["Upright piano"])
+  tab.click("Truck & crew")
+  expect tab.texts(css(".verdict h2")) == ["Small truck, 1 trip, 4 movers"]
+  expect tab.has_text(css(".reason"), "Upright piano (500 lb) needs at least 4 movers.")
+  expect tab.texts(css(".truck-small .crew:disabled b")) == ["2 movers", "3 movers"]
+  expect tab.texts(css(".truck-small .cost b")) == ["$314 – $335", "$355 – $375", "$391 – $416"]
+  expect tab.texts(css(".truck-large .cost b")) == ["$507 – $531", "$547 – $569", "$582 – $608"]
+}
+
+test "the mover's pick is quoted until it's dropped" {
+  tab = open_tab("/")
+  tap(tab, ["Upright piano"])
+  pick_team(tab, "large", 5)
+  expect totals(tab)[5] == "$547 – $569"
+  expect tab.is_visible("The quote uses your pick: Large truck, 1 trip, 5 movers.")
+  tab.click("Drop my pick")
+  expect totals(tab)[5] == "$314 – $335"
+}
+
+test "a piano that turns up later overrules a pick of two movers" {
+  tab = open_tab("/")
+  tap(tab, ["Sofa"])
+  pick_team(tab, "large", 2)
+  tab.click("Rooms")
+  tap(tab, ["Upright piano"])
+  tab.click("Truck & crew")
+  expect tab.texts(css(".crew[aria-pressed=true] .who b")) == ["4 movers"]
+  expect tab.has_text(css(".pick"), "can't do this move any more")
+}
+
+test "a truck that can't hold an item says which" {
+  tab = open_tab("/")
+  add_custom(tab, "Canoe", "700", "90")
+  tab.click("Truck & crew")
+  expect tab.texts(css(".truck-small .empty")) == ["Canoe is too much for this truck."]
+
+  // On a slow day, three movers cost $944 and two cost $971.
+  expect tab.texts(css(".verdict h2")) == ["Large truck, 1 trip, 3 movers"]
+}
+
+test "a job that has no plan says why" {
+  tab = open_tab("/")
+  tab.click("Truck & crew")
+  expect tab.is_visible("Nothing to move yet")
+
+  tab.click("Rooms")
+  add_custom(tab, "Gazebo", "1700", "400")
+  tab.click("Truck & crew")
+  expect tab.is_visible("Neither truck will do")
+
+  tab.click("Rooms")
+  add_custom(tab, "Lathe", "40", "1200")
+  tab.click("Truck & crew")
+  expect tab.is_visible("This needs riggers") and totals(tab)[3] == "No quote"
+}

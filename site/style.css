@@ -45,3 +45,5 @@ h2 { font-family: var(--font-heading); font-size: 1.7rem; }
 /* A bar whose child's width is the share that it shows. */
 .track { display: flex; height: 0.6rem; overflow: hidden; border-radius: 1rem; background: var(--muted); }
 .track > * { background: var(--primary-text); }
+
+.swatch { display: inline-block; flex: none; width: 0.7rem; height: 0.7rem; margin-inline-end: 0.4rem; border-radius: 0.2rem; print-color-adjust: exact; }

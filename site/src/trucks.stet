@@ -1,5 +1,6 @@
 // The third step, which sets the two trucks side by side with each size of crew.
 import icons { Icon }
+import ./convoy { Convoy, Legend }
 import ./crew
 import ./job { Team }
 import ./loading
@@ -51,6 +52,7 @@ view Verdict(comparison: Comparison) {
         </button>
       </p>
     }
+    <Legend rooms={survey.job.rooms}/>
   </header>
 }
 
@@ -66,6 +68,7 @@ view TruckCard(size: TruckSize, comparison: Comparison) {
       <p>"Holds {wording.volume(truck.cubic_feet)} and {wording.weight(truck.pounds)}"</p>
     </hgroup>
     if any_plan is some(plan) {
+      <Convoy trips={plan.trips}/>
       <div class="crews" role="group" aria-label="Crews for the {size.name} truck">
         for movers in crew.smallest..=crew.largest {
           <CrewChoice team={Team { truck: size, movers }} comparison={comparison}/>

@@ -3,6 +3,7 @@ import site
 import widgets/dialog
 import widgets/tabs
 import ./estimates { Estimates }
+import ./quote { Quote }
 import ./route { Route }
 import ./totals_bar { TotalsBar }
 import ./trucks { Trucks }
@@ -14,6 +15,7 @@ table Step | label: Str {
   rooms    | "Rooms"
   route    | "Stairs & route"
   trucks   | "Truck & crew"
+  quote    | "Quote"
 }
 
 var step = Step.rooms
@@ -40,6 +42,7 @@ view Page() {
           :rooms => <Walkthrough/>
           :route => <Route/>
           :trucks => <Trucks/>
+          :quote => <Quote/>
         }
       </tabs.Panel>
     </main>

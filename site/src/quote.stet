@@ -1,0 +1,86 @@
+// The last step: the sheet that the customer gets.
+import icons { Icon }
+import locale
+import ./charges { Charges }
+import ./job { Access, Job }
+import ./no_quote { NoQuote }
+import ./plans { Plan }
+import ./pricing
+import ./survey
+import ./wording
+
+pub view Quote() {
+  if survey.comparison is some(comparison) {
+    <div class="actions">
+      <button class="primary" on.click={Window.print()}>
+        <Icon name={icons.printer}/>"Print or save as PDF"
+      </button>
+    </div>
+    <Sheet job={survey.job} plan={comparison.quoted}/>
+  } else {
+    <NoQuote job={survey.job}/>
+  }
+}
+
+view Sheet(job: Job, plan: Plan) {
+  <article class="quote">
+    <Heading job={job} plan={plan}/>
+    <dl class="facts">
+      <Door label="From" access={job.origin}/>
+      <Door label="To" access={job.destination}/>
+      <div>
+        <dt class="eyebrow">"The plan"</dt>
+        <dd><b>{wording.plan(plan)}</b></dd>
+        <dd>
+          {wording.hours_range(plan.price.minutes)}
+          if not plan.fits_in_a_day() { ", which may take over a day" }
+        </dd>
+      </div>
+    </dl>
+    <Charges job={job} plan={plan}/>
+    <p class="terms muted">{terms(job, plan)}</p>
+  </article>
+}
+
+view Heading(job: Job, plan: Plan) {
+  var today = locale.local_date(Clock.now())
+
+  <header>
+    <div>
+      <p class="eyebrow">
+        "Moving estimate" if @today is some(day) { " · {locale.date(day)}" }
+      </p>
+      <h2>
+        if job.customer.is_blank() { "Your move" } else { {job.customer} }
+      </h2>
+      if not job.rates.company.is_blank() { <p class="muted">"Prepared by {job.rates.company}"</p> }
+    </div>
+    <strong class="range">{wording.money_range(plan.price.dollars)}</strong>
+  </header>
+}
+
+view Door(label: Str, access: Access) {
+  <div>
+    <dt class="eyebrow">{label}</dt>
+    if not access.address.is_blank() { <dd><b>{access.address}</b></dd> }
+    <dd>"{describe_stairs(access)}, {access.carry_feet} ft to the truck"</dd>
+  </div>
+}
+
+fn describe_stairs(access: Access) -> Text {
+  if access.flights == 0 { return "Street level" }
+  if access.has_elevator { "By elevator" } else { access.flights.with_noun("flight", "flights") }
+}
+
+fn terms(job: Job, plan: Plan) -> Text {
+  truck = job.rates.truck(plan.team.truck)
+  rate = wording.money(pricing.hourly(job, truck, plan.team.movers))
+  packing = if job.does_crew_pack {
+    "Each room's price includes its cartons and their packing."
+  } else {
+    "You supply the cartons, and pack them before the crew comes."
+  }
+
+  "The crew and truck are {rate} an hour, plus {wording.money(truck.fee)} once. {packing} "
+    + "The range runs from a good day to a slow one, and isn't a fixed price."
+}

@@ -2,14 +2,13 @@
 import json { Json }
 
 // A carton's volume is the room that it takes in a truck, and its weight is when it's packed.
-pub table Carton | label: Str | cubic_feet: Size | pounds: Size | packing_minutes: Size
-    | dollars: Size {
-  book     | "Book"     | 2  | 40 | 6  | 2
-  medium   | "Medium"   | 3  | 30 | 10 | 3
-  large    | "Large"    | 5  | 25 | 8  | 4
-  dish     | "Dish"     | 5  | 50 | 30 | 9
-  wardrobe | "Wardrobe" | 13 | 45 | 6  | 14
-  picture  | "Picture"  | 3  | 20 | 12 | 8
+pub table Carton | cubic_feet: Size | pounds: Size | packing_minutes: Size | dollars: Size {
+  book           | 2                | 40           | 6                     | 2
+  medium         | 3                | 30           | 10                    | 3
+  large          | 5                | 25           | 8                     | 4
+  dish           | 5                | 50           | 30                    | 9
+  wardrobe       | 13               | 45           | 6                     | 14
+  picture        | 3                | 20           | 12                    | 8
 }
 
 // Whether a piece of furniture comes apart, and the minutes that one mover needs to take it apart

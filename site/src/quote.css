@@ -2,6 +2,7 @@
 .actions { display: flex; flex-wrap: wrap; justify-content: end; gap: 0.5rem; margin-bottom: 0.75rem; }
 
 .quote {
+  --background: var(--card);
   margin-top: 0;
   padding: clamp(1rem, 4vw, 2.5rem);
   border-top: 0.5rem solid var(--tape);

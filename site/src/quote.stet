@@ -1,8 +1,11 @@
 // The last step: the sheet that the customer gets.
+import browser
 import icons { Icon }
 import locale
 import ./charges { Charges }
+import ./inventory { Inventory }
 import ./job { Access, Job }
+import ./manifest
 import ./no_quote { NoQuote }
 import ./plans { Plan }
 import ./pricing
@@ -12,6 +15,9 @@ import ./wording
 pub view Quote() {
   if survey.comparison is some(comparison) {
     <div class="actions">
+      <button on.click={Files.download(File([manifest.spreadsheet(survey.job)], "inventory.csv"))}>
+        <Icon name={icons.download}/>"Download inventory"
+      </button>
       <button class="primary" on.click={Window.print()}>
         <Icon name={icons.printer}/>"Print or save as PDF"
       </button>
@@ -39,6 +45,7 @@ view Sheet(job: Job, plan: Plan) {
     </dl>
     <Charges job={job} plan={plan}/>
     <p class="terms muted">{terms(job, plan)}</p>
+    <Inventory job={job}/>
   </article>
 }
 

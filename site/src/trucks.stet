@@ -58,7 +58,7 @@ view Verdict(comparison: Comparison) {
 
 view TruckCard(size: TruckSize, comparison: Comparison) {
   truck = survey.job.rates.truck(size)
-  any_plan = comparison.plans.first_where(plan => plan.team.truck == size)
+  any_plan: read Plan? = comparison.plans.first_where(plan => plan.team.truck == size)
 
   <section class="card stack truck-{size.name}">
     <hgroup>
@@ -84,7 +84,7 @@ view TruckCard(size: TruckSize, comparison: Comparison) {
 }
 
 view CrewChoice(team: Team, comparison: Comparison) {
-  offered = comparison.plans.first_where(plan => plan.team == team)
+  offered: read Plan? = comparison.plans.first_where(plan => plan.team == team)
   is_recommended = team == comparison.recommended.team
 
   // Picking the recommended team goes back to following the recommendation.

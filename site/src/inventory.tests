@@ -1,0 +1,35 @@
+import test_tabs { BrowserTab, css, open_tab }
+import ./steps { tap }
+
+with test_tabs
+
+fn open_quote() -> BrowserTab {
+  tab = open_tab("/")
+  tap(tab, ["Sofa", "Bookcase", "Bookcase", "Bookcase"])
+  tab.click("Sofa stays behind")
+  tab.type("Bookcase stays behind", "1 stays")
+  tab.click("Go to Bedroom")
+  tap(tab, ["Armoire", "Shelf of books"])
+  tab.click("Quote")
+  tab
+}
+
+test "the inventory lists what goes, what stays and the cartons of each size" {
+  tab = open_quote()
+  expect tab.texts(css(".inventory li span")) == ["Bookcase × 2", "Armoire", "Shelf of books"]
+  expect tab.texts(css(".inventory li small"))
+    == ["12 book cartons", "2 wardrobe cartons, taken apart", "1 book carton"]
+  expect tab.texts(css(".left-behind")) == ["Stays behind: Sofa, Bookcase"]
+  expect tab.texts(css(".cartons li")) == ["13 book", "2 wardrobe"]
+}
+
+test "the download has every line" {
+  tab = open_quote()
+  tab.click("Download inventory")
+  expect tab.downloads()[0].text().replace("\"", "").lines()[1..] == [
+    "Living room,Sofa,0,1,0,0,0",
+    "Living room,Bookcase,2,1,12,64,640",
+    "Bedroom,Armoire,1,0,2,71,310",
+    "Bedroom,Shelf of books,1,0,1,2,40",
+  ]
+}

@@ -4,6 +4,7 @@ import widgets/dialog
 import widgets/tabs
 import ./estimates { Estimates }
 import ./quote { Quote }
+import ./rates_form { RatesForm }
 import ./route { Route }
 import ./totals_bar { TotalsBar }
 import ./trucks { Trucks }
@@ -53,13 +54,19 @@ view Page() {
 
 view Tools() {
   var shows_estimates = false
+  var shows_rates = false
 
   <div class="tools">
+    <button class="ghost" aria-label="Rates" on.click={@shows_rates = true}>
+      <Icon name={icons.circle_dollar_sign}/>
+      <span class="wide-only">"Rates"</span>
+    </button>
     <button class="ghost" aria-label="Estimates" on.click={@shows_estimates = true}>
       <Icon name={icons.folder_open}/>
       <span class="wide-only">"Estimates"</span>
     </button>
   </div>
+  if @shows_rates { <RatesForm on.close={@shows_rates = false}/> }
   if @shows_estimates {
     <Estimates on.start={@step = :rooms} on.close={@shows_estimates = false}/>
   }

@@ -1,8 +1,10 @@
 // A mover's estimates: the one that's open, and the earlier ones.
 import json { Json }
 import ./job { Job }
+import ./rates { Rates }
 
-pub data Binder { open: Job, filed: List<Job> = [] }
+// A new estimate starts with `rates`, which are the ones that were saved last.
+pub data Binder { open: Job, filed: List<Job> = [], rates: Rates = Rates {} }
 
 pub Binder is Json
 

@@ -37,8 +37,8 @@ pub view Estimates(on.start, on.close) {
         }
       </ul>
       <div class="row">
-        <button class="primary" on.click={start(Job(survey.job.rates))}>"New estimate"</button>
-        <button on.click={start(sample.home(survey.job.rates))}>"Sample home"</button>
+        <button class="primary" on.click={start(Job(survey.usual_rates))}>"New estimate"</button>
+        <button on.click={start(sample.home(survey.usual_rates))}>"Sample home"</button>
         <button class="ghost end" on.click={on.close()}>"Close"</button>
       </div>
     </div>

@@ -13,6 +13,7 @@ var room_id = 1
 
 pub live job = @saved.value.open
 pub live filed = @saved.value.filed
+pub live usual_rates = @saved.value.rates
 pub live total = tally.of_job(@job)
 pub live comparison = plans.compare(@job)
 
@@ -48,3 +49,8 @@ pub fn reopen(filed_job: Job) {
 }
 
 pub fn discard(filed_job: Job) { @saved.change(it => it.discard(filed_job)) }
+
+pub fn set_rates(rates: Rates) {
+  change(it => it.rates = copy rates)
+  @saved.change(it => it.rates = copy rates)
+}

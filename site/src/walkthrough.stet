@@ -26,7 +26,7 @@ pub view Walkthrough() {
       <div class="row">
         <button on.click={@is_adding_room = true}><Icon name={icons.plus}/>"Add a room"</button>
         if binder.is_blank(survey.job) {
-          <button class="link end" on.click={survey.start(sample.home(survey.job.rates))}>
+          <button class="link end" on.click={survey.start(sample.home(survey.usual_rates))}>
             "See a sample home"
           </button>
         }

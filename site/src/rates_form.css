@@ -1,0 +1,3 @@
+.pairs { display: grid; grid-template-columns: repeat(2, minmax(0, 1fr)); align-items: end; gap: 0.6rem 0.75rem; }
+.pairs label { margin: 0; }
+input { width: 100%; max-width: none; }

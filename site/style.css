@@ -47,3 +47,7 @@ h2 { font-family: var(--font-heading); font-size: 1.7rem; }
 .track > * { background: var(--primary-text); }
 
 .swatch { display: inline-block; flex: none; width: 0.7rem; height: 0.7rem; margin-inline-end: 0.4rem; border-radius: 0.2rem; print-color-adjust: exact; }
+
+/* Toasts and focused controls keep clear of the totals along the bottom. */
+.toasts { --toasts-inset: auto 1rem 5rem auto; }
+html { scroll-padding-bottom: 5rem; }

@@ -1,11 +1,15 @@
 import icons { Icon }
 import site
 import widgets/dialog
+import widgets/shortcuts
 import widgets/tabs
+import widgets/toasts
+import widgets/tooltips
 import ./estimates { Estimates }
 import ./quote { Quote }
 import ./rates_form { RatesForm }
 import ./route { Route }
+import ./survey
 import ./totals_bar { TotalsBar }
 import ./trucks { Trucks }
 import ./walkthrough { Walkthrough }
@@ -19,10 +23,31 @@ table Step | label: Str {
   quote    | "Quote"
 }
 
+type Shortcut = undo | redo
+
+const commands: List<shortcuts.Command<Shortcut>> = [
+  shortcuts.Command { id: Shortcut.undo, label: "Undo", keys: "mod+z" },
+  shortcuts.Command { id: Shortcut.redo, label: "Redo", keys: "mod+shift+z" },
+]
+
 var step = Step.rooms
+var listener = shortcuts.Listener()
+
+fn press(key: KeyEvent) {
+  shortcut = @listener.press(key, commands) else return
+  match shortcut {
+    :undo => survey.undo_step()
+    :redo => survey.redo_step()
+  }
+}
 
 view Page() {
-  <div class="page">
+  <div
+    class="page"
+    on.keydown={press(event)}
+    on.pointerdown={survey.end_gesture()}
+    on.focusout={survey.end_gesture()}
+  >
     <header class="top">
       <h1><Icon name={icons.package_open}/>"Room by Room"</h1>
       <tabs.Tabs
@@ -49,6 +74,8 @@ view Page() {
     </main>
     <TotalsBar/>
     <dialog.ConfirmDialog/>
+    <toasts.ToastList/>
+    <tooltips.Tooltips/>
   </div>
 }
 
@@ -57,6 +84,24 @@ view Tools() {
   var shows_rates = false
 
   <div class="tools">
+    <button
+      class="ghost icon"
+      aria-label="Undo"
+      data-tip="Undo"
+      disabled={not survey.can_undo}
+      on.click={survey.undo_step()}
+    >
+      <Icon name={icons.undo_2}/>
+    </button>
+    <button
+      class="ghost icon"
+      aria-label="Redo"
+      data-tip="Redo"
+      disabled={not survey.can_redo}
+      on.click={survey.redo_step()}
+    >
+      <Icon name={icons.redo_2}/>
+    </button>
     <button class="ghost" aria-label="Rates" on.click={@shows_rates = true}>
       <Icon name={icons.circle_dollar_sign}/>
       <span class="wide-only">"Rates"</span>

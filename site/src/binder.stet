@@ -23,6 +23,13 @@ pub fn Binder.reopen(edit self, job: Job) {
   @start(found)
 }
 
+// Puts back another version of the open job. If that undoes a change of rates, it does so for new
+// estimates too.
+pub fn Binder.restore(edit self, take version: Job) {
+  if version.rates != @open.rates { @rates = version.rates }
+  @open = version
+}
+
 pub fn Binder.discard(edit self, job: Job) {
   at = @filed.find(job) else return
   _ = @filed.remove(at)

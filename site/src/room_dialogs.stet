@@ -1,5 +1,6 @@
 // Adding a room, and renaming, moving or removing one.
 import widgets/dialog
+import widgets/toasts
 import ./drawings { Picture }
 import ./room { Floor, Room, RoomKind }
 import ./suggestions
@@ -44,6 +45,7 @@ pub view EditRoom(room: Room, on.close) {
   }
 
   fn remove(id: Int) {
+    toasts.show("{room.name} was removed. Undo brings it back.")
     on.close()
     survey.change(job => job.rooms.retain(other => other.id != id))
   }

@@ -13,12 +13,12 @@ pub view Route() {
     <Home
       title="Old home"
       access={job.origin}
-      on.change={survey.change(it => it.origin = copy value)}
+      on.change={survey.adjust(it => it.origin = copy value)}
     />
     <Home
       title="New home"
       access={job.destination}
-      on.change={survey.change(it => it.destination = copy value)}
+      on.change={survey.adjust(it => it.destination = copy value)}
     />
     <section class="card stack">
       <h2>"The move"</h2>
@@ -31,7 +31,7 @@ pub view Route() {
           max={max_drive_minutes}
           step="5"
           value={job.drive_minutes}
-          on.input={survey.change(it => it.drive_minutes = value)}
+          on.input={survey.adjust(it => it.drive_minutes = value)}
         />
       </label>
       <label>

@@ -1,5 +1,6 @@
 // The page's state: the job that's open, and all that follows from it.
 import storage
+import extra/undo { History }
 import ./binder { Binder }
 import ./item { Item }
 import ./job { Job }
@@ -8,7 +9,16 @@ import ./rates { Rates }
 import ./room { Floor, Room, RoomKind }
 import ./tally
 
-live saved = storage.slot("estimates", Binder { open: Job(Rates {}) }, area: :unsent)
+// Undo mustn't erase another tab's work, so a change from outside ends the history.
+live saved = storage.slot(
+  "estimates",
+  Binder { open: Job(Rates {}) },
+  area: :unsent,
+  on.outside_change: forget_history(),
+)
+
+var history = History<Job>.new(max_steps: 200)
+var is_mid_gesture = false
 var room_id = 1
 
 pub live job = @saved.value.open
@@ -16,13 +26,31 @@ pub live filed = @saved.value.filed
 pub live usual_rates = @saved.value.rates
 pub live total = tally.of_job(@job)
 pub live comparison = plans.compare(@job)
+pub live can_undo = @history.can_undo()
+pub live can_redo = @history.can_redo()
 
 // The room that the mover is standing in, or the first if that has gone.
 pub live room: Room? = @job.room(@room_id) else @job.rooms.first()
 
 pub fn enter_room(id: Int) { @room_id = id }
 
-pub fn change(make_change: pure fn(edit Job)) { @saved.change(it => make_change(edit it.open)) }
+// Changes the open job, as one step for Undo.
+pub fn change(make_change: pure fn(edit Job)) {
+  end_gesture()
+  adjust(make_change)
+  end_gesture()
+}
+
+// For typing and sliding, where all the changes until `end_gesture` are one step.
+pub fn adjust(make_change: pure fn(edit Job)) {
+  before = copy @job
+  @saved.change(it => make_change(edit it.open))
+  if @is_mid_gesture or @job == before { return }
+  @history.record(before)
+  @is_mid_gesture = true
+}
+
+pub fn end_gesture() { @is_mid_gesture = false }
 
 pub fn change_room(id: Int, make_change: pure fn(edit Room)) {
   change(it => it.change_room(id, make_change))
@@ -38,19 +66,39 @@ pub fn add_room(kind: RoomKind, floor: Floor) {
   if @job.rooms.last() is some(added) { @room_id = added.id }
 }
 
-pub fn start(new_job: Job) {
-  @saved.change(it => it.start(new_job))
-  @room_id = 1
-}
-
-pub fn reopen(filed_job: Job) {
-  @saved.change(it => it.reopen(filed_job))
-  @room_id = 1
-}
-
-pub fn discard(filed_job: Job) { @saved.change(it => it.discard(filed_job)) }
-
 pub fn set_rates(rates: Rates) {
   change(it => it.rates = copy rates)
   @saved.change(it => it.rates = copy rates)
 }
+
+pub fn undo_step() {
+  var version = copy @job
+  if @history.undo(edit version) { restore(version) }
+}
+
+pub fn redo_step() {
+  var version = copy @job
+  if @history.redo(edit version) { restore(version) }
+}
+
+fn restore(version: Job) {
+  @saved.change(it => it.restore(version))
+  end_gesture()
+}
+
+fn forget_history() {
+  @history.clear()
+  end_gesture()
+}
+
+pub fn start(new_job: Job) { switch_job(it => it.start(new_job)) }
+
+pub fn reopen(filed_job: Job) { switch_job(it => it.reopen(filed_job)) }
+
+fn switch_job(open_other: pure fn(edit Binder)) {
+  @saved.change(open_other)
+  @room_id = 1
+  forget_history()
+}
+
+pub fn discard(filed_job: Job) { @saved.change(it => it.discard(filed_job)) }

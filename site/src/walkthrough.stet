@@ -20,7 +20,7 @@ pub view Walkthrough() {
         placeholder="Whose home is this?"
         maxlength="80"
         value={survey.job.customer}
-        on.input={survey.change(it => it.customer = copy value)}
+        on.input={survey.adjust(it => it.customer = copy value)}
       />
       <House/>
       <div class="row">

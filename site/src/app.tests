@@ -1,0 +1,58 @@
+import test_tabs { open_tab }
+import ./steps { tap, totals }
+
+with test_tabs
+
+test "Undo and Redo go a tap at a time, by button or by key" {
+  tab = open_tab("/")
+  expect tab.is_disabled("Undo")
+  tap(tab, ["Sofa", "Rug", "Rug"])
+  tab.press("ctrl+z")
+  expect totals(tab)[0] == "58 cu ft"
+  tab.click("Undo")
+  expect totals(tab)[0] == "50 cu ft"
+  tab.click("Redo")
+  tab.press("ctrl+shift+z")
+  expect totals(tab)[0] == "66 cu ft" and tab.is_disabled("Redo")
+}
+
+test "Undo brings back a room with its furniture" {
+  tab = open_tab("/")
+  tap(tab, ["Sofa"])
+  tab.click("Edit room")
+  tab.click("Remove room")
+  expect tab.is_visible("Living room was removed. Undo brings it back.")
+  tab.click("Undo")
+  expect totals(tab)[0] == "50 cu ft"
+}
+
+test "the changes to one field are one step" {
+  tab = open_tab("/")
+  tab.click("Stairs & route")
+  tab.type("Old home address", "2 Elm Court")
+  for flights in 1..=3 { tab.type("Old home flights", "{flights}") }
+  tab.click("Undo")
+  expect tab.value("Old home flights") == "0" and tab.value("Old home address") == "2 Elm Court"
+}
+
+test "a rate that was undone doesn't come back in the next estimate" {
+  tab = open_tab("/")
+  tab.click("Rates")
+  tab.type("Each mover, $ an hour", "550")
+  tab.click("Save")
+  tab.click("Undo")
+  tab.click("Estimates")
+  tab.click("New estimate")
+  tab.click("Rates")
+  expect tab.value("Each mover, $ an hour") == "55"
+}
+
+test "Undo can't erase another tab's work, or reach into another estimate" {
+  (first, second) = (open_tab("/"), open_tab("/"))
+  tap(first, ["Sofa"])
+  tap(second, ["Rug"])
+  expect first.is_disabled("Undo") and not second.is_disabled("Undo")
+  second.click("Estimates")
+  second.click("New estimate")
+  expect second.is_disabled("Undo")
+}

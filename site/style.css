@@ -6,7 +6,7 @@
   --font-heading: "Iowan Old Style", Charter, Georgia, serif;
   --radius: 0.6rem;
   --paper: light-dark(#f8f3e9, #171614);
-  --outline: light-dark(#3b3129, #e6dccb);
+  --outline: light-dark(#3b3129, #948572);
   --sky: linear-gradient(light-dark(#cfe6ec, #16242e), light-dark(#eef5ee, #24343a));
   --tape: #f2b544;
   --page-width: 90rem;
@@ -48,6 +48,6 @@ h2 { font-family: var(--font-heading); font-size: 1.7rem; }
 
 .swatch { display: inline-block; flex: none; width: 0.7rem; height: 0.7rem; margin-inline-end: 0.4rem; border-radius: 0.2rem; print-color-adjust: exact; }
 
-/* Toasts and focused controls keep clear of the totals along the bottom. */
+/* Toasts and focused controls keep clear of the bars along the top and bottom. */
 .toasts { --toasts-inset: auto 1rem 5rem auto; }
-html { scroll-padding-bottom: 5rem; }
+html { scroll-padding-block: 7rem 5rem; }

@@ -16,6 +16,18 @@ h1 { display: flex; margin: 0; align-items: center; gap: 0.5rem; color: var(--pr
   .steps { order: 1; width: 100%; }
 }
 
+@media (max-width: 30rem) {
+  .top { gap: 0.1rem 0; padding-block: 0.25rem 0.5rem; }
+  h1 { font-size: 1.1rem; }
+  .tools button { width: 2.5rem; min-width: 0; padding: 0; }
+  .steps :global([role="tab"]) { padding: 0 0.4rem; font-size: 0.85rem; }
+}
+
+/* Undo and the steps stay within reach, unless the window is too short to spare the room. */
+@media screen and (min-height: 38rem) {
+  .top { position: sticky; top: 0; z-index: 5; background: var(--paper); }
+}
+
 @media print {
   .page { display: block; min-height: 0; background: none; }
   .top { display: none; }

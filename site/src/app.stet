@@ -33,6 +33,11 @@ const commands: List<shortcuts.Command<Shortcut>> = [
 var step = Step.rooms
 var listener = shortcuts.Listener()
 
+fn go_to(next: Step) {
+  @step = next
+  Window.scroll_to("page")
+}
+
 fn press(key: KeyEvent) {
   shortcut = @listener.press(key, commands) else return
   match shortcut {
@@ -43,6 +48,7 @@ fn press(key: KeyEvent) {
 
 view Page() {
   <div
+    id="page"
     class="page"
     on.keydown={press(event)}
     on.pointerdown={survey.end_gesture()}
@@ -56,7 +62,7 @@ view Page() {
         aria-label="Steps"
         items={Step.all}
         selected={@step}
-        on.select={@step = value}
+        on.select={go_to(value)}
       >
         view label(each_step) { {each_step.label} }
       </tabs.Tabs>
@@ -113,6 +119,6 @@ view Tools() {
   </div>
   if @shows_rates { <RatesForm on.close={@shows_rates = false}/> }
   if @shows_estimates {
-    <Estimates on.start={@step = :rooms} on.close={@shows_estimates = false}/>
+    <Estimates on.start={go_to(:rooms)} on.close={@shows_estimates = false}/>
   }
 }

@@ -1,4 +1,4 @@
-import test_tabs { open_tab }
+import test_tabs { css, open_blank_tab, open_tab }
 import ./steps { tap, totals }
 
 with test_tabs
@@ -55,4 +55,17 @@ test "Undo can't erase another tab's work, or reach into another estimate" {
   second.click("Estimates")
   second.click("New estimate")
   expect second.is_disabled("Undo")
+}
+
+test "every step fits a phone" {
+  set_time_limit(120s)
+  tab = open_blank_tab()
+  tab.add_touch_screen()
+  tab.resize(360, 740)
+  tab.visit("/")
+  tab.click("See a sample home")
+  for shown in Step.all {
+    tab.click(shown.label)
+    expect not tab.overflows_horizontally(css("html"))
+  }
 }

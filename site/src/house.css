@@ -47,5 +47,6 @@
 
 @media (max-width: 45rem) {
   .above-ground { padding-top: 0.5rem; }
-  .room { height: 5.25rem; }
+  .room { height: 5.25rem; padding-inline: 0.3rem; }
+  .sign b { font-size: 0.74rem; }
 }

@@ -6,7 +6,7 @@ import ./survey
 import ./tally
 import ./wording
 
-pub view House() {
+pub view House(on.enter: Int) {
   <div class="house" role="group" aria-label="The house">
     <div class="above-ground">
       <svg class="roof" viewBox="0 0 300 56" aria-hidden="true">
@@ -15,31 +15,33 @@ pub view House() {
         <circle cx="150" cy="33" r="10" fill="#fdf6e7"/>
         <path d="M150 23v20M140 33h20"/>
       </svg>
-      for floor in Floor.all if floor != :basement { <Storey floor={floor}/> }
+      for floor in Floor.all if floor != :basement {
+        <Storey floor={floor} on.enter={on.enter(value)}/>
+      }
     </div>
-    <div class="below-ground"><Storey floor={:basement}/></div>
+    <div class="below-ground"><Storey floor={:basement} on.enter={on.enter(value)}/></div>
   </div>
 }
 
-view Storey(floor: Floor) {
+view Storey(floor: Floor, on.enter: Int) {
   rooms = survey.job.rooms.filter(room => room.floor == floor)
 
   if rooms.is_empty() and floor != :ground { return }
   <div class="storey" role="group" aria-label={floor.label}>
     <div class="rooms">
-      for room in rooms { <RoomButton room={room}/> }
+      for room in rooms { <RoomButton room={room} on.enter={on.enter(room.id)}/> }
     </div>
     <small class="slab">{floor.label}</small>
   </div>
 }
 
-view RoomButton(room: Room) {
+view RoomButton(room: Room, on.enter) {
   <button
     class="plain room"
     style.--room={room_color(room.id)}
     aria-label="Go to {room.name}"
     aria-pressed={survey.room?.id == some(room.id)}
-    on.click={survey.enter_room(room.id)}
+    on.click={on.enter()}
   >
     <span class="sign">
       <b>{room.name}</b>

@@ -25,8 +25,8 @@ li {
 .stepper b { min-width: 1.75rem; text-align: center; }
 
 .options { display: flex; flex-wrap: wrap; grid-column: 1 / -1; align-items: center; gap: 0.35rem; }
-.options select, .toggle { width: auto; height: 2rem; min-height: 0; padding-block: 0; border-color: var(--border); border-radius: 1rem; font-size: 0.8rem; }
-.toggle { display: flex; align-items: center; gap: 0.4rem; padding-inline: 0.6rem; border: 1px solid var(--border); }
+.options select, .toggle { field-sizing: content; width: auto; height: 2rem; min-height: 0; padding-block: 0; border-color: var(--border); border-radius: 1rem; font-size: 0.8rem; }
+.toggle { display: flex; align-items: center; gap: 0.3rem; padding-inline: 0.5rem; border: 1px solid var(--border); }
 .toggle input { margin: 0; }
 .toggle:has(:checked) { border-color: var(--primary-text); }
 .more { margin-inline-start: auto; }

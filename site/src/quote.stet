@@ -19,7 +19,7 @@ pub view Quote() {
         <Icon name={icons.download}/>"Download inventory"
       </button>
       <button class="primary" on.click={Window.print()}>
-        <Icon name={icons.printer}/>"Print or save as PDF"
+        <Icon name={icons.printer}/>"Print"
       </button>
     </div>
     <Sheet job={survey.job} plan={comparison.quoted}/>

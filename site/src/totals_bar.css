@@ -15,6 +15,10 @@ dd { margin: 0; font-size: clamp(0.8rem, 3.4vw, 1.15rem); font-weight: 600; font
 .price { margin-inline-start: auto; text-align: end; }
 .price dd { color: var(--tape); }
 
+@media (max-width: 45rem) {
+  dl > .team { display: none; }
+}
+
 @media print {
   .totals { display: none; }
 }

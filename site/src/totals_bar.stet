@@ -9,10 +9,10 @@ pub view TotalsBar() {
       <div><dt>"Weight"</dt><dd>{wording.weight(survey.total.pounds)}</dd></div>
       <div><dt>"Cartons"</dt><dd>{survey.total.cartons.with_commas()}</dd></div>
       if survey.comparison?.quoted is some(plan) {
-        <div class="wide-only">
+        <div class="team">
           <dt>{plan.team.truck.label}</dt><dd>{wording.trips(plan.trips.size)}</dd>
         </div>
-        <div class="wide-only">
+        <div class="team">
           <dt>"{plan.team.movers} movers"</dt><dd>{wording.hours_range(plan.price.minutes)}</dd>
         </div>
         <div class="price">

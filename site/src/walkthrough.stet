@@ -22,7 +22,7 @@ pub view Walkthrough() {
         value={survey.job.customer}
         on.input={survey.adjust(it => it.customer = copy value)}
       />
-      <House/>
+      <House on.enter={enter(value)}/>
       <div class="row">
         <button on.click={@is_adding_room = true}><Icon name={icons.plus}/>"Add a room"</button>
         if binder.is_blank(survey.job) {
@@ -31,6 +31,12 @@ pub view Walkthrough() {
           </button>
         }
       </div>
+      if binder.is_blank(survey.job) {
+        <p class="muted wide-only">
+          "Walk through the home and tap what's in each room. The cartons, the truck, the crew "
+          "and the price are worked out as you go."
+        </p>
+      }
     </section>
     if survey.room is some(room) {
       <Catalog key={room.id} room={room}/>
@@ -42,14 +48,20 @@ pub view Walkthrough() {
   if @is_adding_room { <AddRoom on.close={@is_adding_room = false}/> }
 }
 
+// On a phone the catalog is below the house, and may be out of sight.
+fn enter(room_id: Int) {
+  survey.enter_room(room_id)
+  if Window.matches_media("(max-width: 719px)") { Window.scroll_to("catalog") }
+}
+
 view Catalog(room: Room) {
   var is_editing = false
 
-  <section class="catalog stack">
+  <section id="catalog" class="catalog stack">
     <header class="row">
       <hgroup>
         <h2>{room.name}</h2>
-        <p>"{room.floor.label} · tap each thing that you see"</p>
+        <p>"{room.floor.label} · tap what you see"</p>
       </hgroup>
       <button class="ghost end" aria-label="Edit room" on.click={@is_editing = true}>
         <Icon name={icons.pencil}/>"Edit"

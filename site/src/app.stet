@@ -69,6 +69,9 @@ view Page() {
       <Tools/>
     </header>
     <main>
+      if survey.is_unreadable {
+        <p class="alert warning" role="alert">"Your saved estimates couldn't be read."</p>
+      }
       <tabs.Panel id="steps" class="panel">
         match @step {
           :rooms => <Walkthrough/>

@@ -1,4 +1,8 @@
+import json
 import test_tabs { css, open_blank_tab, open_tab }
+import ./binder { Binder }
+import ./catalog { Kind }
+import ./job { Job }
 import ./steps { tap, totals }
 
 with test_tabs
@@ -68,4 +72,38 @@ test "every step fits a phone" {
     tab.click(shown.label)
     expect not tab.overflows_horizontally(css("html"))
   }
+}
+
+test "saved text in which more stay than there are is refused, and the mover is told" {
+  tab = open_tab("/")
+  tap(tab, ["Sofa"])
+  saved = tab.stored(:unsent, "estimates") else panic("the tap was saved")
+  tab.store(:unsent, "estimates", saved.replace(`"staying":0`, `"staying":2`))
+  tab.reload()
+  expect tab.is_visible("Your saved estimates couldn't be read.")
+  expect totals(tab)[0] == "0 cu ft"
+}
+
+test "a mansion with the whole catalog in each of 40 rooms prints every room" {
+  set_time_limit(120s)
+  var mansion = Job {}
+  for at in 0..40 {
+    mansion.add_room(:bedroom, :ground)
+    for kind in Kind.all { mansion.rooms[at].add(:stock(kind)) }
+  }
+
+  tab = open_tab("/")
+  tab.store(:unsent, "estimates", json.encode(Binder { open: mansion }))
+  tab.click("Quote")
+  tab.set_printing(true)
+  expect tab.texts(css(".charges td")).count(cell => cell.starts_with("Bedroom")) == 40
+  expect tab.count(css(".inventory h4")) == 40
+}
+
+test "random use doesn't break the page" {
+  set_time_limit(180s)
+  tab = open_tab("/")
+  tab.click("See a sample home")
+  tab.click(each("Rooms", "Stairs & route", "Truck & crew", "Rates"))
+  tab.run_random_steps(60)
 }

@@ -24,6 +24,7 @@ var room_id = 1
 pub live job = @saved.value.open
 pub live filed = @saved.value.filed
 pub live usual_rates = @saved.value.rates
+pub live is_unreadable = @saved.is_unreadable
 pub live total = tally.of_job(@job)
 pub live comparison = plans.compare(@job)
 pub live can_undo = @history.can_undo()

@@ -2,20 +2,44 @@
 import ./item { Article, Item }
 import ./job { Job }
 import ./rates { Truck }
+import ./room { Room }
 
 // One thing that's carried out of the door, and so can't be split between trips.
 pub data Piece { room_id: Int, cubic_feet: Size, pounds: Size }
 
+// The volume and the weight of the ones that are moving, with their cartons.
+spec fn moving_volume(item: Item) -> Int {
+  item.moving() * item.article.cubic_feet() + item.cartons() * item.carton().cubic_feet
+}
+
+spec fn moving_weight(item: Item) -> Int {
+  item.moving() * item.article.pounds() + item.cartons() * item.carton().pounds
+}
+
 pub fn pieces_of(job: Job) -> List<Piece> {
-  job.rooms.flat_map(room => room.items.flat_map(item => item_pieces(item, room.id)))
+  // A truck can't be made to look light by leaving something off the list.
+  claim result.sum(piece => piece.cubic_feet)
+    == job.rooms.sum(room => room.items.sum(moving_volume))
+  claim result.sum(piece => piece.pounds) == job.rooms.sum(room => room.items.sum(moving_weight))
+
+  var pieces = List<Piece>()
+  for room in job.rooms { pieces.append(room_pieces(room)) }
+  pieces
+}
+
+fn room_pieces(room: Room) -> List<Piece> {
+  claim result.sum(piece => piece.cubic_feet) == room.items.sum(moving_volume)
+  claim result.sum(piece => piece.pounds) == room.items.sum(moving_weight)
+
+  var pieces = List<Piece>()
+  for item in room.items { pieces.append(item_pieces(item, room.id)) }
+  pieces
 }
 
 fn item_pieces(item: Item, room_id: Int) -> List<Piece> {
   claim if item.staying == item.count { result.is_empty() }
-  claim result.sum(piece => piece.cubic_feet)
-    == item.moving() * item.article.cubic_feet() + item.cartons() * item.carton().cubic_feet
-  claim result.sum(piece => piece.pounds)
-    == item.moving() * item.article.pounds() + item.cartons() * item.carton().pounds
+  claim result.sum(piece => piece.cubic_feet) == moving_volume(item)
+  claim result.sum(piece => piece.pounds) == moving_weight(item)
 
   (article, carton) = (item.article, item.carton())
   furniture = Piece { room_id, cubic_feet: article.cubic_feet(), pounds: article.pounds() }

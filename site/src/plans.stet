@@ -16,6 +16,14 @@ spec fn is_safe(plan: Plan, job: Job) -> Bool {
     and crew.can_lift_everything(plan.team.movers, job)
 }
 
+// Whether there's something to move, and this truck and the largest crew can manage each piece.
+spec fn is_possible(job: Job, size: TruckSize) -> Bool {
+  pieces = loading.pieces_of(job)
+  not pieces.is_empty()
+    and crew.needed(job) <= crew.largest
+    and every piece in pieces { loading.can_hold(job.rates.truck(size), piece) }
+}
+
 pub data Comparison {
   plans: List<Plan>,
   recommended: Plan,
@@ -25,6 +33,7 @@ pub data Comparison {
 
 // Returns none if nothing is moving, or if something is too much for every crew or for both trucks.
 pub fn compare(job: Job) -> Comparison? {
+  claim if is_possible(job, :large) or is_possible(job, :small) { result is not none }
   claim if result is some(found) {
     is_safe(found.recommended, job)
       and is_safe(found.quoted, job)
@@ -39,6 +48,7 @@ pub fn compare(job: Job) -> Comparison? {
 
 fn plans_with(job: Job, size: TruckSize) -> List<Plan> {
   claim every plan in result { is_safe(plan, job) }
+  claim if is_possible(job, size) { not result.is_empty() }
 
   truck = job.rates.truck(size)
   trips = loading.load(loading.pieces_of(job), truck) else return []

@@ -1,5 +1,5 @@
 import test_tabs { BrowserTab, css, open_tab }
-import ./steps { tap, totals }
+import ./steps { bar_width, tap, totals }
 
 with test_tabs
 
@@ -52,4 +52,9 @@ test "an hour more on the road costs an hour of the team" {
   expect totals(tab)[5] == "$346 – $392"
   tab.type("Drive in minutes", "80")
   expect totals(tab)[5] == "$491 – $537"
+}
+
+test "a bar's length is its share of the work" {
+  // Carrying is 3,370 of the armoire's 7,690 seconds.
+  expect bar_width(open_with_armoire(), ".work li:first-child .track > span") == "43%"
 }

@@ -20,3 +20,8 @@ pub fn pick_team(tab: BrowserTab, truck: Str, movers: Int) {
   tab.click("Truck & crew")
   tab.click(css(".truck-{truck} .crew:nth-child({movers - 1})"))
 }
+
+pub fn bar_width(tab: BrowserTab, selector: Str) -> Text {
+  style = tab.attribute(css(selector), "style") else panic("a bar has a width")
+  style.replace("width:", "").replace(";", "").trim()
+}

@@ -1,5 +1,5 @@
 import test_tabs { css, open_tab }
-import ./steps { add_custom, pick_team, tap, totals }
+import ./steps { add_custom, bar_width, pick_team, tap, totals }
 
 with test_tabs
 
@@ -61,4 +61,16 @@ test "a job that has no plan says why" {
   add_custom(tab, "Lathe", "40", "1200")
   tab.click("Truck & crew")
   expect tab.is_visible("This needs riggers") and totals(tab)[3] == "No quote"
+}
+
+test "each crew has its own hours, and one that may run past a day says so" {
+  // Three canoes are 64,080 seconds of work, and their two trips are 100 minutes on the road. That
+  // makes 581 to 741 minutes for two movers, and 426 to 535 for three.
+  tab = open_tab("/")
+  for _ in 0..3 { add_custom(tab, "Canoe", "700", "90") }
+  tab.click("Truck & crew")
+  expect tab.texts(css(".hours"))[..2] == ["9½ – 12½ h may take over a day", "7 – 9 h"]
+  expect tab.is_visible("Each includes 1 h 40 min of driving and parking.")
+  expect bar_width(tab, ".crew:nth-child(2) .track > :first-child") == "57%"
+  expect bar_width(tab, ".crew:nth-child(2) .maybe") == "14%"
 }

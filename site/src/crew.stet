@@ -47,7 +47,10 @@ pub fn heaviest(job: Job) -> Article? {
 
 // This may be more than the largest crew, and then the job can't be quoted.
 pub fn needed(job: Job) -> Int {
-  claim can_lift_everything(result, job)
+  claim result >= 2 and can_lift_everything(result, job)
+
+  // Nobody pays for a mover who isn't needed, or is turned away for want of one.
+  claim result == 2 or not can_lift_everything(result - 1, job)
 
   needed_for(heaviest(job)?.pounds() else 0)
 }

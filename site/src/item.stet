@@ -92,6 +92,19 @@ pub fn Item.cartons_each(self) -> Size {
 
 pub fn Item.cartons(self) -> Size { @moving() * @cartons_each() }
 
+// The cartons, volume and weight of the ones that are moving. These don't call `moving` or
+// `cartons`, so that a slip in one of those can't change both the code and its claim.
+pub spec fn moving_cartons(item: Item) -> Int { (item.count - item.staying) * item.cartons_each() }
+
+pub spec fn moving_volume(item: Item) -> Int {
+  (item.count - item.staying) * item.article.cubic_feet()
+    + moving_cartons(item) * item.carton().cubic_feet
+}
+
+pub spec fn moving_weight(item: Item) -> Int {
+  (item.count - item.staying) * item.article.pounds() + moving_cartons(item) * item.carton().pounds
+}
+
 pub fn Item.teardown_minutes_each(self) -> Size {
   match @article.teardown() {
     :optional(minutes) | :usual(minutes) if @is_taken_apart => minutes

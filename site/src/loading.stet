@@ -1,5 +1,5 @@
 // Puts each piece of furniture and each carton on a trip.
-import ./item { Article, Item }
+import ./item { Article, Item, moving_cartons, moving_volume, moving_weight }
 import ./job { Job }
 import ./rates { Truck }
 import ./room { Room }
@@ -7,16 +7,24 @@ import ./room { Room }
 // One thing that's carried out of the door, and so can't be split between trips.
 pub data Piece { room_id: Int, cubic_feet: Size, pounds: Size }
 
-// The volume and the weight of the ones that are moving, with their cartons.
-spec fn moving_volume(item: Item) -> Int {
-  item.moving() * item.article.cubic_feet() + item.cartons() * item.carton().cubic_feet
+// Each piece of furniture that's moving, in one piece, and then each of its cartons.
+pub spec fn moving_pieces(item: Item, room_id: Int) -> List<Piece> {
+  (article, carton) = (item.article, item.carton())
+  whole = Piece { room_id, cubic_feet: article.cubic_feet(), pounds: article.pounds() }
+  packed = Piece { room_id, cubic_feet: carton.cubic_feet, pounds: carton.pounds }
+  List.filled(if whole.cubic_feet > 0 { item.count - item.staying } else { 0 }, whole)
+    + List.filled(moving_cartons(item), packed)
 }
 
-spec fn moving_weight(item: Item) -> Int {
-  item.moving() * item.article.pounds() + item.cartons() * item.carton().pounds
+pub spec fn moving_pieces_in(room: Room) -> List<Piece> {
+  room.items.flat_map(item => moving_pieces(item, room.id))
 }
+
+pub spec fn all_moving_pieces(job: Job) -> List<Piece> { job.rooms.flat_map(moving_pieces_in) }
 
 pub fn pieces_of(job: Job) -> List<Piece> {
+  claim result == all_moving_pieces(job)
+
   // A truck can't be made to look light by leaving something off the list.
   claim result.sum(piece => piece.cubic_feet)
     == job.rooms.sum(room => room.items.sum(moving_volume))
@@ -28,6 +36,7 @@ pub fn pieces_of(job: Job) -> List<Piece> {
 }
 
 fn room_pieces(room: Room) -> List<Piece> {
+  claim result == moving_pieces_in(room)
   claim result.sum(piece => piece.cubic_feet) == room.items.sum(moving_volume)
   claim result.sum(piece => piece.pounds) == room.items.sum(moving_weight)
 
@@ -37,6 +46,7 @@ fn room_pieces(room: Room) -> List<Piece> {
 }
 
 fn item_pieces(item: Item, room_id: Int) -> List<Piece> {
+  claim result == moving_pieces(item, room_id)
   claim if item.staying == item.count { result.is_empty() }
   claim result.sum(piece => piece.cubic_feet) == moving_volume(item)
   claim result.sum(piece => piece.pounds) == moving_weight(item)
@@ -95,6 +105,9 @@ pub fn load(pieces: [Piece], truck: Truck) -> List<Trip>? {
 
 fn place(edit trips: List<Trip>, piece: Piece, truck: Truck) {
   proved require can_hold(truck, piece)
+  claim trips.sum(trip => trip.cubic_feet)
+    == (old trips).sum(trip => trip.cubic_feet) + piece.cubic_feet
+  claim trips.sum(trip => trip.pounds) == (old trips).sum(trip => trip.pounds) + piece.pounds
   claim every other: Piece {
     times_loaded(trips, other)
       == times_loaded(old trips, other) + (if other == piece { 1 } else { 0 })
@@ -116,7 +129,10 @@ pub spec fn carries(trips: [Trip], pieces: [Piece], truck: Truck) -> Bool {
       and trip.pieces.sum(piece => piece.pounds) <= truck.pounds
   }
 
-  is_within_limits and every piece: Piece {
+  has_whole_load = trips.sum(trip => trip.cubic_feet) == pieces.sum(piece => piece.cubic_feet)
+    and trips.sum(trip => trip.pounds) == pieces.sum(piece => piece.pounds)
+
+  is_within_limits and has_whole_load and every piece: Piece {
     times_loaded(trips, piece) == pieces.count(other => other == piece)
   }
 }

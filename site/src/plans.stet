@@ -4,6 +4,7 @@ import ./job { Job, Team }
 import ./loading { Trip }
 import ./pricing { Price }
 import ./rates { TruckSize }
+import ./tally
 
 pub const working_day_minutes = 10 * 60
 
@@ -12,13 +13,15 @@ pub data Plan { team: Team, trips: List<Trip>, price: Price }
 // The plan takes every piece, no trip is over the truck's volume or weight limit, and the crew is
 // large enough for each item that's moving.
 spec fn is_safe(plan: Plan, job: Job) -> Bool {
-  loading.carries(plan.trips, loading.pieces_of(job), job.rates.truck(plan.team.truck))
+  loading.carries(plan.trips, loading.all_moving_pieces(job), job.rates.truck(plan.team.truck))
+    and plan.trips.sum(trip => trip.cubic_feet) == tally.job_volume(job)
+    and plan.trips.sum(trip => trip.pounds) == tally.job_weight(job)
     and crew.can_lift_everything(plan.team.movers, job)
 }
 
 // Whether there's something to move, and this truck and the largest crew can manage each piece.
 spec fn is_possible(job: Job, size: TruckSize) -> Bool {
-  pieces = loading.pieces_of(job)
+  pieces = loading.all_moving_pieces(job)
   not pieces.is_empty()
     and crew.needed(job) <= crew.largest
     and every piece in pieces { loading.can_hold(job.rates.truck(size), piece) }
@@ -81,4 +84,14 @@ fn recommend(plans: [Plan]) -> Plan? {
   in_a_day = plans.filter(plan => plan.fits_in_a_day())
   if in_a_day.is_empty() { return plans.min_by(plan => plan.price.minutes.high) }
   in_a_day.min_by(plan => plan.price.dollars.high)
+}
+
+// The volume and the weight on the quote are those that the trips carry, in every plan.
+pub proof fn trips_carry_what_is_quoted(job: Job) {
+  claim if compare(job) returns some(found) and tally.of_job(job) returns total {
+    every plan in found.plans {
+      plan.trips.sum(trip => trip.cubic_feet) == total.cubic_feet
+        and plan.trips.sum(trip => trip.pounds) == total.pounds
+    }
+  }
 }

@@ -1,5 +1,5 @@
 // Adds up what's moving: its bulk, its cartons and the work of handling it.
-import ./item { Item }
+import ./item { Item, moving_cartons, moving_volume, moving_weight }
 import ./job { Access, Job }
 import ./room { Floor, Room }
 
@@ -54,7 +54,10 @@ pub fn conditions_on(job: Job, floor: Floor) -> Conditions {
 }
 
 pub fn of_item(item: Item, conditions: Conditions) -> Tally {
-  claim result.cartons == (item.count - item.staying) * item.cartons_each()
+  claim result.cubic_feet == moving_volume(item) and result.pounds == moving_weight(item)
+  claim result.cartons == moving_cartons(item)
+  claim result.carton_dollars == item_carton_dollars(item, conditions.does_crew_pack)
+  claim handling(result) == item_handling(item, conditions)
 
   // What stays behind has no bulk, fills no cartons and takes no time.
   claim if item.staying == item.count { result == Tally {} }
@@ -75,15 +78,46 @@ pub fn of_item(item: Item, conditions: Conditions) -> Tally {
 }
 
 // All of a tally's work, as a sum that can't overflow.
-spec fn handling(tally: Tally) -> Int {
+pub spec fn handling(tally: Tally) -> Int {
   work = tally.work
   work.packing + work.teardown + work.carrying + work.stairs + work.long_carry
 }
 
+// The seconds for just one of a line's items, with its cartons.
+spec fn handling_each(item: Item, conditions: Conditions) -> Int {
+  claim result >= 0
+
+  (cartons, carton) = (item.cartons_each(), item.carton())
+  cubic_feet = item.article.cubic_feet() + cartons * carton.cubic_feet
+  pounds = item.article.pounds() + cartons * carton.pounds
+  packing_minutes = if conditions.does_crew_pack { cartons * carton.packing_minutes } else { 0 }
+  60 * (packing_minutes + item.teardown_minutes_each())
+    + cubic_feet * (2 * carrying_per_cubic_foot + conditions.stretches * stretch_per_cubic_foot)
+    + pounds * (2 * carrying_per_pound + conditions.flights * flight_per_pound)
+}
+
+pub spec fn item_handling(item: Item, conditions: Conditions) -> Int {
+  (item.count - item.staying) * handling_each(item, conditions)
+}
+
+pub spec fn item_carton_dollars(item: Item, does_crew_pack: Bool) -> Int {
+  if does_crew_pack { moving_cartons(item) * item.carton().dollars } else { 0 }
+}
+
+pub spec fn room_handling(job: Job, room: Room) -> Int {
+  room.items.sum(item => item_handling(item, conditions_on(job, room.floor)))
+}
+
+pub spec fn room_carton_dollars(job: Job, room: Room) -> Int {
+  room.items.sum(item => item_carton_dollars(item, job.does_crew_pack))
+}
+
 pub fn of_room(job: Job, room: Room) -> Tally {
-  claim result.cartons == room.items.sum(item => (item.count - item.staying) * item.cartons_each())
-  claim handling(result)
-    == room.items.sum(item => handling(of_item(item, conditions_on(job, room.floor))))
+  claim result.cubic_feet == room.items.sum(moving_volume)
+  claim result.pounds == room.items.sum(moving_weight)
+  claim result.cartons == room.items.sum(moving_cartons)
+  claim result.carton_dollars == room_carton_dollars(job, room)
+  claim handling(result) == room_handling(job, room)
 
   conditions = conditions_on(job, room.floor)
   var total = Tally {}
@@ -91,9 +125,14 @@ pub fn of_room(job: Job, room: Room) -> Tally {
   total
 }
 
+pub spec fn job_volume(job: Job) -> Int { job.rooms.sum(room => room.items.sum(moving_volume)) }
+
+pub spec fn job_weight(job: Job) -> Int { job.rooms.sum(room => room.items.sum(moving_weight)) }
+
 pub fn of_job(job: Job) -> Tally {
-  claim result.cartons == job.rooms.sum(room => of_room(job, room).cartons)
-  claim handling(result) == job.rooms.sum(room => handling(of_room(job, room)))
+  claim result.cubic_feet == job_volume(job) and result.pounds == job_weight(job)
+  claim result.cartons == job.rooms.sum(room => room.items.sum(moving_cartons))
+  claim handling(result) == job.rooms.sum(room => room_handling(job, room))
 
   var total = Tally {}
   for room in job.rooms { total.add(of_room(job, room)) }

@@ -89,6 +89,7 @@ fn Trip.add(edit self, piece: Piece) {
 pub fn load(pieces: [Piece], truck: Truck) -> List<Trip>? {
   claim (result is none) == (any piece in pieces { not can_hold(truck, piece) })
   claim if result is some(trips) { carries(trips, pieces, truck) }
+  claim if result is some(trips) { trips.is_empty() == pieces.is_empty() }
 
   if pieces.any(piece => not can_hold(truck, piece)) { return none }
 

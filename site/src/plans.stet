@@ -19,12 +19,38 @@ spec fn is_safe(plan: Plan, job: Job) -> Bool {
     and crew.can_lift_everything(plan.team.movers, job)
 }
 
-// Whether there's something to move, and this truck and the largest crew can manage each piece.
-spec fn is_possible(job: Job, size: TruckSize) -> Bool {
-  pieces = loading.all_moving_pieces(job)
-  not pieces.is_empty()
-    and crew.needed(job) <= crew.largest
-    and every piece in pieces { loading.can_hold(job.rates.truck(size), piece) }
+// The price is for this plan's own truck, crew and trips.
+spec fn is_priced(plan: Plan, job: Job) -> Bool {
+  truck = job.rates.truck(plan.team.truck)
+  crew.smallest <= plan.team.movers <= crew.largest
+    and pricing.is_price_of(plan.price, job, truck, plan.team.movers, plan.trips.size)
+}
+
+// Whether there's something to move, and the truck can hold each piece of it.
+spec fn can_take(job: Job, size: TruckSize) -> Bool {
+  (pieces, truck) = (loading.all_moving_pieces(job), job.rates.truck(size))
+  not pieces.is_empty() and every piece in pieces {
+    piece.cubic_feet <= truck.cubic_feet and piece.pounds <= truck.pounds
+  }
+}
+
+spec fn can_do(job: Job, size: TruckSize, movers: Int) -> Bool {
+  can_take(job, size) and 2 <= movers <= 6 and crew.can_lift_everything(movers, job)
+}
+
+spec fn offers(plans: [Plan], size: TruckSize, movers: Int) -> Bool {
+  any plan in plans { plan.team.truck == size and plan.team.movers == movers }
+}
+
+// If any plan fits in ten hours, this is the cheapest of those, and otherwise it's the quickest.
+spec fn is_best(best: Plan, plans: [Plan]) -> Bool {
+  every plan in plans {
+    if plan.price.minutes.high <= 600 {
+      best.price.minutes.high <= 600 and best.price.dollars.high <= plan.price.dollars.high
+    } else {
+      best.price.minutes.high <= plan.price.minutes.high
+    }
+  }
 }
 
 pub data Comparison {
@@ -36,11 +62,37 @@ pub data Comparison {
 
 // Returns none if nothing is moving, or if something is too much for every crew or for both trucks.
 pub fn compare(job: Job) -> Comparison? {
-  claim if is_possible(job, :large) or is_possible(job, :small) { result is not none }
+  claim (result is not none) == (can_do(job, :large, 6) or can_do(job, :small, 6))
   claim if result is some(found) {
     is_safe(found.recommended, job)
       and is_safe(found.quoted, job)
       and every plan in found.plans { is_safe(plan, job) }
+  }
+
+  // The teams on offer are just those that can do the job, each at its own price.
+  claim if result is some(found) {
+    every size: TruckSize {
+      every movers: Int {
+        offers(found.plans, size, movers) == can_do(job, size, movers)
+      }
+    }
+  }
+
+  claim if result is some(found) {
+    every plan in found.plans { is_priced(plan, job) }
+  }
+
+  claim if result is some(found) {
+    found.plans.has(found.recommended) and is_best(found.recommended, found.plans)
+  }
+
+  // The mover's pick is quoted if it can do the job, and otherwise the recommended plan is.
+  claim if result is some(found) {
+    if job.preferred is some(pick) and can_do(job, pick.truck, pick.movers) {
+      found.quoted.team == pick and found.plans.has(found.quoted)
+    } else {
+      found.quoted == found.recommended
+    }
   }
 
   plans = plans_with(job, :large) + plans_with(job, :small)
@@ -51,11 +103,19 @@ pub fn compare(job: Job) -> Comparison? {
 
 fn plans_with(job: Job, size: TruckSize) -> List<Plan> {
   claim every plan in result { is_safe(plan, job) }
-  claim if is_possible(job, size) { not result.is_empty() }
+  claim every plan in result { is_priced(plan, job) }
+  claim every plan in result {
+    plan.team.truck == size and can_do(job, size, plan.team.movers)
+  }
+
+  claim every movers: Int {
+    if can_do(job, size, movers) { offers(result, size, movers) }
+  }
 
   truck = job.rates.truck(size)
   trips = loading.load(loading.pieces_of(job), truck) else return []
   if trips.is_empty() { return [] }
+  prove can_take(job, size)
 
   var plans = List<Plan>()
   for movers in crew.needed(job)..=crew.largest {
@@ -67,19 +127,16 @@ fn plans_with(job: Job, size: TruckSize) -> List<Plan> {
 }
 
 // Whether it's done in one working day, even if that's a slow one.
-pub fn Plan.fits_in_a_day(self) -> Bool { @price.minutes.high <= working_day_minutes }
+pub fn Plan.fits_in_a_day(self) -> Bool {
+  claim result == (@price.minutes.high <= 600)
+
+  @price.minutes.high <= working_day_minutes
+}
 
 // The cheapest plan that fits in a day, going by the top of its range. If none fits, the quickest.
 fn recommend(plans: [Plan]) -> Plan? {
   claim (result is none) == plans.is_empty()
-  claim if result is some(best) { plans.has(best) }
-  claim if result is some(best) {
-    every plan in plans {
-      if plan.fits_in_a_day() {
-        best.fits_in_a_day() and best.price.dollars.high <= plan.price.dollars.high
-      }
-    }
-  }
+  claim if result is some(best) { plans.has(best) and is_best(best, plans) }
 
   in_a_day = plans.filter(plan => plan.fits_in_a_day())
   if in_a_day.is_empty() { return plans.min_by(plan => plan.price.minutes.high) }

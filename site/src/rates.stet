@@ -25,6 +25,9 @@ pub data Rates {
 pub Rates is Json
 
 pub fn Rates.truck(self, size: TruckSize) -> Truck {
+  // The plans and their claims both find a truck's limits here.
+  claim result == (if size == :large { @large } else { @small })
+
   match size {
     :large => @large
     :small => @small

@@ -9,6 +9,11 @@ pub data Piece { room_id: Int, cubic_feet: Size, pounds: Size }
 
 // Each piece of furniture that's moving, in one piece, and then each of its cartons.
 pub spec fn moving_pieces(item: Item, room_id: Int) -> List<Piece> {
+  // The crew is sized by the furniture alone, so two movers have to manage any carton.
+  claim every piece in result {
+    piece.pounds <= 2 * 150 or (item.staying < item.count and piece.pounds == item.article.pounds())
+  }
+
   (article, carton) = (item.article, item.carton())
   whole = Piece { room_id, cubic_feet: article.cubic_feet(), pounds: article.pounds() }
   packed = Piece { room_id, cubic_feet: carton.cubic_feet, pounds: carton.pounds }
@@ -90,6 +95,7 @@ pub fn load(pieces: [Piece], truck: Truck) -> List<Trip>? {
   claim (result is none) == (any piece in pieces { not can_hold(truck, piece) })
   claim if result is some(trips) { carries(trips, pieces, truck) }
   claim if result is some(trips) { trips.is_empty() == pieces.is_empty() }
+  claim if result is some(trips) { has_no_spare_trip(trips, truck) }
 
   if pieces.any(piece => not can_hold(truck, piece)) { return none }
 
@@ -97,6 +103,7 @@ pub fn load(pieces: [Piece], truck: Truck) -> List<Trip>? {
   queue = pieces.sorted_by(piece => (-piece.cubic_feet, -piece.pounds))
   for at, piece in queue {
     invariant carries(trips, queue[..at], truck)
+    invariant has_no_spare_trip(trips, truck)
 
     place(edit trips, piece, truck)
   }
@@ -105,7 +112,8 @@ pub fn load(pieces: [Piece], truck: Truck) -> List<Trip>? {
 }
 
 fn place(edit trips: List<Trip>, piece: Piece, truck: Truck) {
-  proved require can_hold(truck, piece)
+  proved require can_hold(truck, piece) and every trip in trips { trip.truck == truck }
+  claim if has_no_spare_trip(old trips, truck) { has_no_spare_trip(trips, truck) }
   claim trips.sum(trip => trip.cubic_feet)
     == (old trips).sum(trip => trip.cubic_feet) + piece.cubic_feet
   claim trips.sum(trip => trip.pounds) == (old trips).sum(trip => trip.pounds) + piece.pounds
@@ -138,12 +146,43 @@ pub spec fn carries(trips: [Trip], pieces: [Piece], truck: Truck) -> Bool {
   }
 }
 
+// The customer doesn't pay for two trips whose loads would fit in the truck together.
+pub spec fn has_no_spare_trip(trips: [Trip], truck: Truck) -> Bool {
+  every later in 0..trips.size {
+    every earlier in 0..later {
+      trips[earlier].cubic_feet + trips[later].cubic_feet > truck.cubic_feet
+        or trips[earlier].pounds + trips[later].pounds > truck.pounds
+    }
+  }
+}
+
 spec fn times_loaded(trips: [Trip], piece: Piece) -> Int {
   trips.sum(trip => trip.pieces.count(other => other == piece))
 }
 
+pub proof fn loads_only_its_pieces(trips: [Trip], pieces: [Piece], truck: Truck) {
+  require carries(trips, pieces, truck)
+  claim every trip in trips {
+    every piece in trip.pieces { pieces.has(piece) }
+  }
+
+  prove every trip in trips {
+    every piece in trip.pieces { times_loaded(trips, piece) > 0 }
+  }
+}
+
 // A moving article that's too much for the truck, if there is one.
 pub fn misfit(job: Job, truck: Truck) -> Article? {
+  claim if result is some(found) {
+    any room in job.rooms {
+      any item in room.items { item.article == found and not fits(item, room.id, truck) }
+    }
+  } else {
+    every room in job.rooms {
+      every item in room.items { fits(item, room.id, truck) }
+    }
+  }
+
   for room in job.rooms {
     for item in room.items {
       if item_pieces(item, room.id).any(piece => not can_hold(truck, piece)) { return item.article }
@@ -151,4 +190,8 @@ pub fn misfit(job: Job, truck: Truck) -> Article? {
   }
 
   none
+}
+
+spec fn fits(item: Item, room_id: Int, truck: Truck) -> Bool {
+  every piece in moving_pieces(item, room_id) { can_hold(truck, piece) }
 }

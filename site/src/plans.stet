@@ -19,11 +19,12 @@ spec fn is_safe(plan: Plan, job: Job) -> Bool {
     and crew.can_lift_everything(plan.team.movers, job)
 }
 
-// The price is for this plan's own truck, crew and trips.
+// The price is for this plan's own truck, crew and trips, of which no two could have been one.
 spec fn is_priced(plan: Plan, job: Job) -> Bool {
   truck = job.rates.truck(plan.team.truck)
   crew.smallest <= plan.team.movers <= crew.largest
     and pricing.is_price_of(plan.price, job, truck, plan.team.movers, plan.trips.size)
+    and loading.has_no_spare_trip(plan.trips, truck)
 }
 
 // Whether there's something to move, and the truck can hold each piece of it.
@@ -151,4 +152,42 @@ pub proof fn trips_carry_what_is_quoted(job: Job) {
         and plan.trips.sum(trip => trip.pounds) == total.pounds
     }
   }
+}
+
+// No mover's share of anything that's put on a truck, even a carton, is over 150 pounds.
+pub proof fn nobody_lifts_too_much(job: Job) {
+  claim if compare(job) returns some(found) {
+    every plan in found.plans { has_light_shares(plan) }
+  }
+
+  prove every plan: Plan {
+    if is_safe(plan, job) and plan.team.movers >= 2 { has_light_shares(plan) }
+  } by {
+    safe_plans_have_light_shares(plan, job)
+  }
+}
+
+spec fn has_light_shares(plan: Plan) -> Bool {
+  every trip in plan.trips {
+    every piece in trip.pieces { piece.pounds <= plan.team.movers * 150 }
+  }
+}
+
+proof fn safe_plans_have_light_shares(plan: Plan, job: Job) {
+  require is_safe(plan, job) and plan.team.movers >= 2
+  claim has_light_shares(plan)
+
+  pieces = loading.all_moving_pieces(job)
+  loading.loads_only_its_pieces(plan.trips, pieces, job.rates.truck(plan.team.truck))
+  prove every room in job.rooms {
+    every item in room.items {
+      every piece in loading.moving_pieces(item, room.id) { piece.pounds <= plan.team.movers * 150 }
+    }
+  }
+
+  prove every room in job.rooms {
+    every piece in loading.moving_pieces_in(room) { piece.pounds <= plan.team.movers * 150 }
+  }
+
+  prove every piece in pieces { piece.pounds <= plan.team.movers * 150 }
 }

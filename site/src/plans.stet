@@ -1,10 +1,14 @@
 // Works out every team that can do the job, and recommends one.
 import ./crew
+import ./item { Item }
 import ./job { Job, Team }
 import ./loading { Trip }
 import ./pricing { Price }
 import ./rates { TruckSize }
+import ./room { Room }
 import ./tally
+
+part staying
 
 pub const working_day_minutes = 10 * 60
 
@@ -111,6 +115,13 @@ fn plans_with(job: Job, size: TruckSize) -> List<Plan> {
 
   claim every movers: Int {
     if can_do(job, size, movers) { offers(result, size, movers) }
+  }
+
+  // With the claims above, this leaves just one answer, which staying.stet relies on.
+  claim every at, plan in result {
+    plan.team.movers == crew.largest + 1 - result.size + at
+      and loading.pieces_of(job) returns _
+      and loading.load(loading.pieces_of(job), job.rates.truck(size)) == some(plan.trips)
   }
 
   truck = job.rates.truck(size)

@@ -1,0 +1,124 @@
+// Proves that what stays behind has no part in the trips, the crew, the hours or the price.
+part of plans
+
+// What a room's list would be if the things that stay had never been tapped. The ids are left out,
+// since they depend on what was tapped earlier.
+spec fn moving_lines(room: Room) -> List<Item> {
+  room.items.filter(item => item.staying < item.count).map(moving_part)
+}
+
+spec fn moving_part(item: Item) -> Item {
+  Item { ..item, id: 0, count: item.count - item.staying, staying: 0 }
+}
+
+spec fn rooms_move_the_same(a: Room, b: Room) -> Bool {
+  a.id == b.id and a.floor == b.floor and moving_lines(a) == moving_lines(b)
+}
+
+// Whether two jobs differ only in what stays behind.
+spec fn move_the_same(a: Job, b: Job) -> Bool {
+  Job { ..a, rooms: b.rooms } == b
+    and a.rooms.size == b.rooms.size
+    and every at in 0..a.rooms.size { rooms_move_the_same(a.rooms[at], b.rooms[at]) }
+}
+
+// Every plan is the same, down to each trip's load and each room's minutes and dollars, and the
+// same ones are recommended and quoted.
+pub proof fn staying_is_as_if_never_tapped(a: Job, b: Job) {
+  require move_the_same(a, b)
+  claim if compare(a) returns first and compare(b) returns second { first == second }
+
+  same_plans(a, b, :large)
+  same_plans(a, b, :small)
+}
+
+proof fn same_plans(a: Job, b: Job, size: TruckSize) {
+  require move_the_same(a, b)
+  claim if plans_with(a, size) returns first and plans_with(b, size) returns second {
+    first == second
+  }
+
+  same_pieces(a, b)
+  same_crew(a, b)
+  same_crew(b, a)
+  if plans_with(a, size) returns first and plans_with(b, size) returns second {
+    prove if first.size > 0 { offers(second, size, first[0].team.movers) }
+    prove if second.size > 0 { offers(first, size, second[0].team.movers) }
+    prove first.size == second.size
+    prove every at in 0..first.size { first[at] == second[at] } by {
+      same_price(a, b, first[at], second[at])
+    }
+  }
+}
+
+proof fn same_pieces(a: Job, b: Job) {
+  require move_the_same(a, b)
+  claim loading.all_moving_pieces(a) == loading.all_moving_pieces(b)
+
+  prove every at in 0..a.rooms.size {
+    loading.moving_pieces_in(a.rooms[at]) == loading.moving_pieces_in(b.rooms[at])
+  } by {
+    pieces_are_of_moving_lines(a.rooms[at])
+    pieces_are_of_moving_lines(b.rooms[at])
+  }
+
+  flat_map_same(a.rooms, loading.moving_pieces_in, b.rooms, loading.moving_pieces_in)
+}
+
+proof fn pieces_are_of_moving_lines(room: Room) {
+  claim loading.moving_pieces_in(room)
+    == moving_lines(room).flat_map(item => loading.moving_pieces(item, room.id))
+
+  filter_flat_map(
+    room.items,
+    item => item.staying < item.count,
+    item => loading.moving_pieces(item, room.id),
+  )
+  flat_map_same(
+    room.items.filter(item => item.staying < item.count),
+    item => loading.moving_pieces(item, room.id),
+    moving_lines(room),
+    item => loading.moving_pieces(item, room.id),
+  )
+}
+
+proof fn same_crew(a: Job, b: Job) {
+  require move_the_same(a, b)
+  claim every movers: Int {
+    if crew.can_lift_everything(movers, a) { crew.can_lift_everything(movers, b) }
+  }
+}
+
+proof fn same_price(a: Job, b: Job, first: Plan, second: Plan) {
+  require move_the_same(a, b) and is_priced(first, a) and is_priced(second, b)
+  require first.team == second.team and first.trips.size == second.trips.size
+  claim first.price == second.price
+
+  prove every at in 0..a.rooms.size { first.price.rooms[at] == second.price.rooms[at] } by {
+    work_is_of_moving_lines(a, a.rooms[at])
+    work_is_of_moving_lines(b, b.rooms[at])
+  }
+
+  prove first.price.rooms == second.price.rooms
+}
+
+proof fn work_is_of_moving_lines(job: Job, room: Room) {
+  claim tally.room_handling(job, room) == moving_lines(room)
+    .sum(item => tally.item_handling(item, tally.conditions_on(job, room.floor)))
+  claim tally.room_carton_dollars(job, room)
+    == moving_lines(room).sum(item => tally.item_carton_dollars(item, job.does_crew_pack))
+
+  conditions = tally.conditions_on(job, room.floor)
+  sum_is_of_moving_lines(room, item => tally.item_handling(item, conditions))
+  sum_is_of_moving_lines(room, item => tally.item_carton_dollars(item, job.does_crew_pack))
+}
+
+proof fn sum_is_of_moving_lines(room: Room, figure: fn(Item) -> Int) {
+  require every item in room.items {
+    figure(item) == (if item.staying < item.count { figure(moving_part(item)) } else { 0 })
+  }
+
+  claim room.items.sum(figure) == moving_lines(room).sum(figure)
+
+  filter_sum(room.items, item => item.staying < item.count, item => figure(moving_part(item)))
+}

@@ -86,6 +86,12 @@ pub fn Item.carton(self) -> Carton {
 
 // The cartons that one of these fills. A carton that's partly filled is still a carton.
 pub fn Item.cartons_each(self) -> Size {
+  // The contents all fit, and no carton is empty.
+  claim match @article.contents() {
+    :nothing => result == 0
+    :fills(full, _) => (result - 1) * 100 < full * @fullness.percent <= result * 100
+  }
+
   :fills(when_full, _) = @article.contents() else return 0
   (when_full * @fullness.percent).ceil_div(100)
 }

@@ -1,7 +1,8 @@
 // Everything that the mover notes down about one move.
 import json { Json }
+import ./item { Article }
 import ./rates { Rates, TruckSize }
-import ./room { Floor, Room, RoomKind }
+import ./room { Floor, Room, RoomKind, found, left_behind }
 
 pub const max_flights = 20
 pub const max_carry_feet = 500
@@ -50,6 +51,11 @@ pub fn Job.room(self, id: Int) -> read Room? { @rooms.first_where(room => room.i
 
 // Returns the new room's id. A second bedroom is named "Bedroom 2".
 pub fn Job.add_room(edit self, kind: RoomKind, floor: Floor) -> ignorable Int {
+  // The quote finds each room by its id.
+  claim every room in old @rooms { room.id != result }
+  claim @rooms.last() is some(added)
+    and @rooms == old @rooms + [Room { id: result, name: added.name, kind, floor }]
+
   var name: Text = kind.label, number = 1
   while @rooms.any(room => room.name == name) {
     number += 1
@@ -68,6 +74,17 @@ pub fn Job.change_room(edit self, id: Int, change: fn(edit Room)) {
 }
 
 pub fn Job.move_item(edit self, item_id: Int, from_room: Int, to_room: Int) {
+  // Nothing is lost or counted twice on the way, and what was staying still stays.
+  claim every article: Article {
+    @rooms.sum(room => found(room.items, article))
+      == (old @rooms).sum(room => found(room.items, article))
+  }
+
+  claim every article: Article {
+    @rooms.sum(room => left_behind(room.items, article))
+      == (old @rooms).sum(room => left_behind(room.items, article))
+  }
+
   from = @rooms.find_where(room => room.id == from_room) else return
   to = @rooms.find_where(room => room.id == to_room) else return
   at = @rooms[from].items.find_where(item => item.id == item_id) else return

@@ -22,3 +22,15 @@ test "an item isn't lost by moving it to a room that has gone" {
   job.move_item(1, 1, 9)
   expect job.rooms[0].items.size == 1
 }
+
+test "a change to a room or a line that has gone changes nothing else" {
+  var job = Job(Rates {})
+  job.change_room(1, room => room.add(:stock(:sofa)))
+  before = copy job
+  job.change_room(9, room => room.add(:stock(:rug)))
+  job.change_room(1, room => room.change_item(9, item => item.leave_behind(1)))
+  job.change_room(1, room => room.remove_one(9))
+  job.move_item(9, 1, 2)
+  job.move_item(1, 9, 2)
+  expect job == before
+}

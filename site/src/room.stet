@@ -27,6 +27,22 @@ pub data Room { key id: Int, name: Text, kind: RoomKind, floor: Floor, items: Li
 
 pub Room is Json
 
+// The page finds a line by its id, so with a repeated one it could leave the wrong thing behind.
+pub spec fn has_distinct_ids(items: [Item]) -> Bool {
+  every later in 0..items.size {
+    every earlier in 0..later { items[earlier].id != items[later].id }
+  }
+}
+
+// How many of the article are on the list, and how many of those stay.
+pub spec fn found(items: [Item], article: Article) -> Int {
+  items.sum(item => if item.article == article { item.count } else { 0 })
+}
+
+pub spec fn left_behind(items: [Item], article: Article) -> Int {
+  items.sum(item => if item.article == article { item.staying } else { 0 })
+}
+
 // How many of the article were found here, whether they go or stay.
 pub fn Room.count_of(self, article: Article) -> Int {
   @items.sum(item => if item.article == article { item.count } else { 0 })
@@ -35,6 +51,13 @@ pub fn Room.count_of(self, article: Article) -> Int {
 // Adds one that's moving. It joins a line only if nothing has been adjusted there, so that a full
 // bookcase isn't counted as a second half-empty one.
 pub fn Room.add(edit self, article: Article) {
+  claim every other: Article {
+    found(@items, other) == found(old @items, other) + (if other == article { 1 } else { 0 })
+      and left_behind(@items, other) == left_behind(old @items, other)
+  }
+
+  claim if has_distinct_ids(old @items) { has_distinct_ids(@items) }
+
   fresh = Item(@next_item_id(), article)
   if @items.find_where(item => is_alike(item, fresh) and item.count < max_count) is some(at) {
     @items[at].count += 1
@@ -51,6 +74,9 @@ fn Room.next_item_id(self) -> Int { (@items.map(item => item.id).max() else 0) +
 
 // Adds a line that came from another room, just as it was.
 pub fn Room.adopt(edit self, take item: Item) {
+  claim @items.last() is some(added) and @items == old @items + [Item { ..old item, id: added.id }]
+  claim if has_distinct_ids(old @items) { has_distinct_ids(@items) }
+
   id = @next_item_id()
   @items.push(Item { ..item, id })
 }

@@ -14,6 +14,9 @@ import ./totals_bar { TotalsBar }
 import ./trucks { Trucks }
 import ./walkthrough { Walkthrough }
 
+// Undo can't bring back a deleted estimate, so no handler may delete one without asking.
+claim before survey.discard(_) { dialog.confirm returned true }
+
 const config = site.Config { base: "./" }
 
 table Step | label: Str {

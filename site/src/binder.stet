@@ -18,6 +18,9 @@ pub fn Binder.start(edit self, take job: Job) {
 }
 
 pub fn Binder.reopen(edit self, job: Job) {
+  claim @open == (if (old @filed).has(job) { job } else { old @open })
+  claim every other: Job { is_blank(other) or copies(self, other) == copies(old self, other) }
+
   at = @filed.find(job) else return
   found = @filed.remove(at)
   @start(found)
@@ -31,8 +34,22 @@ pub fn Binder.restore(edit self, take version: Job) {
 }
 
 pub fn Binder.discard(edit self, job: Job) {
+  claim @open == old @open
+  claim every other: Job {
+    copies(self, other) == copies(old self, other) - (if other == job and (old @filed).has(job) { 1 } else { 0 })
+  }
+
   at = @filed.find(job) else return
   _ = @filed.remove(at)
 }
 
-pub fn is_blank(job: Job) -> Bool { job == Job(job.rates) }
+spec fn copies(binder: Binder, job: Job) -> Int {
+  binder.filed.count(other => other == job) + (if binder.open == job { 1 } else { 0 })
+}
+
+pub fn is_blank(job: Job) -> Bool {
+  // A blank job is thrown away, so it mustn't have a customer or anything that was tapped.
+  claim if result { job.customer == "" and every room in job.rooms { room.items.is_empty() } }
+
+  job == Job(job.rates)
+}

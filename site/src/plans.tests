@@ -1,6 +1,8 @@
+import ./catalog { Kind }
 import ./fixtures { job_with, statue }
 import ./item { Item }
-import ./rates { Rates }
+import ./model { Home, Offer }
+import ./rates { Rates, Truck }
 import ./sample
 
 fn compared(job: Job) -> Comparison { compare(job) else panic("the job should have a plan") }
@@ -61,4 +63,43 @@ test "the plans are the same as if what stays behind had never been tapped" (job
   }
 
   expect compare(job) == compare(without)
+}
+
+test "the teams, trips, hours and prices are those of a plain model" (home: Home) {
+  found = compare(home.job())?.plans else []
+  expect home.offers() == found.map(plan => Offer {
+    team: plan.team,
+    trips: plan.trips.size,
+    minutes: [plan.price.minutes.low, plan.price.minutes.high],
+    dollars: [plan.price.dollars.low, plan.price.dollars.high],
+  })
+}
+
+test "a plan of exactly ten hours fits in a day, and one of a minute more doesn't" {
+  // Three statues are 54,000 seconds of work, or 540 minutes for two movers on a slow day. The
+  // truck is free here, so the smallest crew is the cheapest.
+  var job = Job { ..job_with([]), drive_minutes: 40 }
+  job.rates.large = Truck { cubic_feet: 2000, pounds: 10_000, fee: 0, hourly: 0 }
+  for _ in 0..3 { job.rooms[0].add(statue(588, 90)) }
+  best = compared(job).recommended
+  expect best.team == Team { truck: :large, movers: 2 } and best.price.minutes.high == 600
+  job.drive_minutes = 41
+  expect compared(job).recommended.team == Team { truck: :large, movers: 3 }
+}
+
+test "a tie goes to the large truck, and then to the smaller crew" {
+  free = Truck { cubic_feet: 600, pounds: 3500, fee: 0, hourly: 0 }
+  job = Job { ..job_with([:safe]), rates: Rates { mover_hourly: 0, large: free, small: free } }
+  expect compared(job).recommended.team == Team { truck: :large, movers: 4 }
+}
+
+test "each thing in the catalog can be quoted, and just these need more than two movers" {
+  crews = Kind.all.map(kind => (kind, compared(job_with([kind])).plans[0].team.movers))
+  expect crews.filter(((_, movers)) => movers > 2) == [
+    (Kind.sleeper_sofa, 3),
+    (:upright_piano, 4),
+    (:grand_piano, 5),
+    (:pool_table, 6),
+    (:safe, 4),
+  ]
 }

@@ -1,0 +1,162 @@
+// A slow, plain estimate, written from "How it estimates" in README.md. It has its own copy of each
+// figure, since the proofs take those as given, and it counts things one by one, without lines.
+import ./catalog { Kind }
+import ./fixtures { statue }
+import ./item { Article, Fullness, Item }
+import ./job { Access, DriveMinutes, Job, Team }
+import ./rates { Rates, Truck, TruckSize }
+import ./room { Floor }
+
+pub table Packing | cubic_feet: Int | pounds: Int | minutes: Int | dollars: Int {
+  book | 2 | 40 | 6 | 2
+  medium | 3 | 30 | 10 | 3
+  large | 5 | 25 | 8 | 4
+  dish | 5 | 50 | 30 | 9
+  wardrobe | 13 | 45 | 6 | 14
+  picture | 3 | 20 | 12 | 8
+}
+
+// Between them, these fill each size of carton and need each size of crew but the largest.
+pub table Sort | kind: Kind? | cubic_feet: Int | pounds: Int | apart_minutes: Int | cartons: Int | packing: Packing {
+  sleeper | :sleeper_sofa | 55 | 310 | 25 | 0 | :book
+  bookcase | :bookcase | 20 | 80 | 20 | 6 | :book
+  desk | :desk | 25 | 110 | 30 | 1 | :medium
+  cabinet | :china_cabinet | 40 | 190 | 30 | 3 | :dish
+  armoire | :armoire | 45 | 220 | 60 | 2 | :wardrobe
+  linens | :linens | 0 | 0 | 0 | 3 | :large
+  mirror | :pictures | 0 | 0 | 0 | 1 | :picture
+  safe | :safe | 20 | 600 | 0 | 0 | :book
+  piano | :grand_piano | 80 | 750 | 90 | 0 | :book
+  statue | none | 350 | 90 | 30 | 0 | :book
+}
+
+pub data Thing { sort: Sort, floor: Floor, fullness: Fullness, is_taken_apart: Bool, stays: Bool }
+pub type Things = List<Thing> where it.size <= 16
+
+// A home has one room on each floor.
+pub data Home {
+  things: Things,
+  origin: Access,
+  destination: Access,
+  is_new_home_one_level: Bool,
+  drive_minutes: DriveMinutes,
+  does_crew_pack: Bool,
+  rates: Rates?,
+}
+
+// Each list has the figure for a good day, and then for a slow one.
+pub data Offer { team: Team, trips: Int, minutes: List<Int>, dollars: List<Int> }
+
+// The same home as the page keeps it, where things that are alike share a line.
+pub fn Home.job(self) -> Job {
+  var job = Job {
+    origin: @origin,
+    destination: @destination,
+    is_new_home_one_level: @is_new_home_one_level,
+    drive_minutes: @drive_minutes,
+    does_crew_pack: @does_crew_pack,
+    rates: @rates else Rates {},
+  }
+
+  for floor in Floor.all { job.add_room(:bedroom, floor) }
+  for at, thing in @things {
+    if @things[..at].any(other => is_alike(other, thing)) { continue }
+    alike = @things.filter(other => is_alike(other, thing))
+    article: Article = if thing.sort.kind is some(kind) { :stock(kind) } else { statue(350, 90) }
+    var line = Item { id: 0, article, fullness: thing.fullness, is_taken_apart: thing.is_taken_apart }
+    for _ in 1..alike.size { line.add_one() }
+    line.leave_behind(alike.count(other => other.stays))
+    job.rooms[Int(thing.floor)].adopt(line)
+  }
+
+  job
+}
+
+fn is_alike(a: Thing, b: Thing) -> Bool { Thing { ..a, stays: b.stays } == b }
+
+pub fn Home.offers(self) -> List<Offer> {
+  rates = @rates else Rates {}
+  load = @things.filter(thing => not thing.stays).flat_map(pieces)
+  var offers = List<Offer>()
+  for (size, truck) in [(TruckSize.large, rates.large), (TruckSize.small, rates.small)] {
+    if load.is_empty() or load.any(piece => not holds(truck, [piece])) { continue }
+    trips = count_trips(load, truck)
+    for movers in 2..=6 {
+      if load.any(piece => piece.pounds > 150 * movers) { continue }
+      rate = movers * rates.mover_hourly + truck.hourly
+      days = [90, 120].map(percent => @day(movers, trips, rate, percent))
+      offers.push(Offer {
+        team: Team { truck: size, movers },
+        trips,
+        minutes: days.map(((minutes, _)) => minutes),
+        dollars: days.map(((_, dollars)) => truck.fee + dollars),
+      })
+    }
+  }
+
+  offers
+}
+
+// The minutes and the dollars, if the handling takes this percent of its usual time.
+fn Home.day(self, movers: Int, trips: Int, rate: Int, percent: Int) -> (Int, Int) {
+  pace = [200, 295, 385, 460, 525][movers - 2]
+  var minutes = trips * (20 + 2 * @drive_minutes) - @drive_minutes
+  var dollars = (minutes * rate).ceil_div(60)
+  for floor in Floor.all {
+    moving = @things.filter(thing => thing.floor == floor and not thing.stays)
+    in_room = (moving.sum(thing => @seconds(thing)) * percent).ceil_div(60 * pace)
+    minutes += in_room
+    dollars += (in_room * rate).ceil_div(60)
+    if @does_crew_pack { dollars += moving.sum(thing => cartons(thing) * thing.sort.packing.dollars) }
+  }
+
+  (minutes, dollars)
+}
+
+fn Home.seconds(self, thing: Thing) -> Int {
+  var seconds = if thing.is_taken_apart { 60 * thing.sort.apart_minutes } else { 0 }
+  if @does_crew_pack { seconds += 60 * cartons(thing) * thing.sort.packing.minutes }
+  new_floor: Floor = if @is_new_home_one_level { :ground } else { thing.floor }
+  for piece in pieces(thing) {
+    seconds += carrying(piece, thing.floor, @origin) + carrying(piece, new_floor, @destination)
+  }
+
+  seconds
+}
+
+fn carrying(piece: Bulk, floor: Floor, door: Access) -> Int {
+  indoors = match floor { :ground => 0; :second | :basement => 1; :third => 2 }
+  outdoors = if door.has_elevator and door.flights > 0 { 1 } else { door.flights }
+  var seconds = 15 * piece.cubic_feet + (2 + indoors + outdoors) * piece.pounds
+  for _ in 50..door.carry_feet by 25 { seconds += 2 * piece.cubic_feet }
+  seconds
+}
+
+data Bulk { cubic_feet: Int, pounds: Int }
+
+fn cartons(thing: Thing) -> Int {
+  halves = match thing.fullness { :empty => 0; :half => 1; :full => 2; :crammed => 3 }
+  (thing.sort.cartons * halves + 1) / 2
+}
+
+fn pieces(thing: Thing) -> List<Bulk> {
+  (sort, packing) = (thing.sort, thing.sort.packing)
+  var all = List.filled(cartons(thing), Bulk { cubic_feet: packing.cubic_feet, pounds: packing.pounds })
+  if sort.cubic_feet > 0 { all.push(Bulk { cubic_feet: sort.cubic_feet, pounds: sort.pounds }) }
+  all
+}
+
+fn holds(truck: Truck, load: [Bulk]) -> Bool {
+  load.sum(piece => piece.cubic_feet) <= truck.cubic_feet and load.sum(piece => piece.pounds) <= truck.pounds
+}
+
+// Fills one truck at a time, from the bulkiest piece down, and leaves the rest on the curb.
+fn count_trips(load: [Bulk], truck: Truck) -> Int {
+  if load.is_empty() { return 0 }
+  var aboard = List<Bulk>(), on_curb = List<Bulk>()
+  for piece in load.sorted_by(piece => (piece.cubic_feet, piece.pounds)).reversed() {
+    if holds(truck, aboard + [piece]) { aboard.push(piece) } else { on_curb.push(piece) }
+  }
+
+  1 + count_trips(on_curb, truck)
+}

@@ -1,9 +1,7 @@
-import json
 import test_tabs { css, open_blank_tab, open_tab }
-import ./binder { Binder }
 import ./catalog { Kind }
 import ./job { Job }
-import ./steps { tap, totals }
+import ./steps { store_job, tap, totals }
 
 with test_tabs
 
@@ -93,7 +91,7 @@ test "a mansion with the whole catalog in each of 40 rooms prints every room" {
   }
 
   tab = open_tab("/")
-  tab.store(:unsent, "estimates", json.encode(Binder { open: mansion }))
+  store_job(tab, mansion)
   tab.click("Quote")
   tab.set_printing(true)
   expect tab.texts(css(".charges td")).count(cell => cell.starts_with("Bedroom")) == 40

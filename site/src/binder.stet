@@ -19,7 +19,9 @@ pub fn Binder.start(edit self, take job: Job) {
 
 pub fn Binder.reopen(edit self, job: Job) {
   claim @open == (if (old @filed).has(job) { job } else { old @open })
-  claim every other: Job { is_blank(other) or copies(self, other) == copies(old self, other) }
+  claim every other: Job {
+    is_blank(other) or copies(self, other) == copies(old self, other)
+  }
 
   at = @filed.find(job) else return
   found = @filed.remove(at)
@@ -36,7 +38,8 @@ pub fn Binder.restore(edit self, take version: Job) {
 pub fn Binder.discard(edit self, job: Job) {
   claim @open == old @open
   claim every other: Job {
-    copies(self, other) == copies(old self, other) - (if other == job and (old @filed).has(job) { 1 } else { 0 })
+    copies(self, other)
+      == copies(old self, other) - (if other == job and (old @filed).has(job) { 1 } else { 0 })
   }
 
   at = @filed.find(job) else return
@@ -49,7 +52,9 @@ spec fn copies(binder: Binder, job: Job) -> Int {
 
 pub fn is_blank(job: Job) -> Bool {
   // A blank job is thrown away, so it mustn't have a customer or anything that was tapped.
-  claim if result { job.customer == "" and every room in job.rooms { room.items.is_empty() } }
+  claim if result {
+    job.customer == "" and every room in job.rooms { room.items.is_empty() }
+  }
 
   job == Job(job.rates)
 }

@@ -8,26 +8,27 @@ import ./rates { Rates, Truck, TruckSize }
 import ./room { Floor }
 
 pub table Packing | cubic_feet: Int | pounds: Int | minutes: Int | dollars: Int {
-  book | 2 | 40 | 6 | 2
-  medium | 3 | 30 | 10 | 3
-  large | 5 | 25 | 8 | 4
-  dish | 5 | 50 | 30 | 9
-  wardrobe | 13 | 45 | 6 | 14
-  picture | 3 | 20 | 12 | 8
+  book            | 2               | 40          | 6            | 2
+  medium          | 3               | 30          | 10           | 3
+  large           | 5               | 25          | 8            | 4
+  dish            | 5               | 50          | 30           | 9
+  wardrobe        | 13              | 45          | 6            | 14
+  picture         | 3               | 20          | 12           | 8
 }
 
 // Between them, these fill each size of carton and need each size of crew but the largest.
-pub table Sort | kind: Kind? | cubic_feet: Int | pounds: Int | apart_minutes: Int | cartons: Int | packing: Packing {
-  sleeper | :sleeper_sofa | 55 | 310 | 25 | 0 | :book
-  bookcase | :bookcase | 20 | 80 | 20 | 6 | :book
-  desk | :desk | 25 | 110 | 30 | 1 | :medium
-  cabinet | :china_cabinet | 40 | 190 | 30 | 3 | :dish
-  armoire | :armoire | 45 | 220 | 60 | 2 | :wardrobe
-  linens | :linens | 0 | 0 | 0 | 3 | :large
-  mirror | :pictures | 0 | 0 | 0 | 1 | :picture
-  safe | :safe | 20 | 600 | 0 | 0 | :book
-  piano | :grand_piano | 80 | 750 | 90 | 0 | :book
-  statue | none | 350 | 90 | 30 | 0 | :book
+pub table Sort | kind: Kind? | cubic_feet: Int | pounds: Int | apart_minutes: Int | cartons: Int
+    | packing: Packing {
+  sleeper  | :sleeper_sofa  | 55  | 310 | 25 | 0 | :book
+  bookcase | :bookcase      | 20  | 80  | 20 | 6 | :book
+  desk     | :desk          | 25  | 110 | 30 | 1 | :medium
+  cabinet  | :china_cabinet | 40  | 190 | 30 | 3 | :dish
+  armoire  | :armoire       | 45  | 220 | 60 | 2 | :wardrobe
+  linens   | :linens        | 0   | 0   | 0  | 3 | :large
+  mirror   | :pictures      | 0   | 0   | 0  | 1 | :picture
+  safe     | :safe          | 20  | 600 | 0  | 0 | :book
+  piano    | :grand_piano   | 80  | 750 | 90 | 0 | :book
+  statue   | none           | 350 | 90  | 30 | 0 | :book
 }
 
 pub data Thing { sort: Sort, floor: Floor, fullness: Fullness, is_taken_apart: Bool, stays: Bool }
@@ -63,7 +64,13 @@ pub fn Home.job(self) -> Job {
     if @things[..at].any(other => is_alike(other, thing)) { continue }
     alike = @things.filter(other => is_alike(other, thing))
     article: Article = if thing.sort.kind is some(kind) { :stock(kind) } else { statue(350, 90) }
-    var line = Item { id: 0, article, fullness: thing.fullness, is_taken_apart: thing.is_taken_apart }
+    var line = Item {
+      id: 0,
+      article,
+      fullness: thing.fullness,
+      is_taken_apart: thing.is_taken_apart,
+    }
+
     for _ in 1..alike.size { line.add_one() }
     line.leave_behind(alike.count(other => other.stays))
     job.rooms[Int(thing.floor)].adopt(line)
@@ -107,7 +114,9 @@ fn Home.day(self, movers: Int, trips: Int, rate: Int, percent: Int) -> (Int, Int
     in_room = (moving.sum(thing => @seconds(thing)) * percent).ceil_div(60 * pace)
     minutes += in_room
     dollars += (in_room * rate).ceil_div(60)
-    if @does_crew_pack { dollars += moving.sum(thing => cartons(thing) * thing.sort.packing.dollars) }
+    if @does_crew_pack {
+      dollars += moving.sum(thing => cartons(thing) * thing.sort.packing.dollars)
+    }
   }
 
   (minutes, dollars)
@@ -125,7 +134,12 @@ fn Home.seconds(self, thing: Thing) -> Int {
 }
 
 fn carrying(piece: Bulk, floor: Floor, door: Access) -> Int {
-  indoors = match floor { :ground => 0; :second | :basement => 1; :third => 2 }
+  indoors = match floor {
+    :ground => 0
+    :second | :basement => 1
+    :third => 2
+  }
+
   outdoors = if door.has_elevator and door.flights > 0 { 1 } else { door.flights }
   var seconds = 15 * piece.cubic_feet + (2 + indoors + outdoors) * piece.pounds
   for _ in 50..door.carry_feet by 25 { seconds += 2 * piece.cubic_feet }
@@ -135,19 +149,30 @@ fn carrying(piece: Bulk, floor: Floor, door: Access) -> Int {
 data Bulk { cubic_feet: Int, pounds: Int }
 
 fn cartons(thing: Thing) -> Int {
-  halves = match thing.fullness { :empty => 0; :half => 1; :full => 2; :crammed => 3 }
+  halves = match thing.fullness {
+    :empty => 0
+    :half => 1
+    :full => 2
+    :crammed => 3
+  }
+
   (thing.sort.cartons * halves + 1) / 2
 }
 
 fn pieces(thing: Thing) -> List<Bulk> {
   (sort, packing) = (thing.sort, thing.sort.packing)
-  var all = List.filled(cartons(thing), Bulk { cubic_feet: packing.cubic_feet, pounds: packing.pounds })
-  if sort.cubic_feet > 0 { all.push(Bulk { cubic_feet: sort.cubic_feet, pounds: sort.pounds }) }
+  var all =
+    List.filled(cartons(thing), Bulk { cubic_feet: packing.cubic_feet, pounds: packing.pounds })
+  if sort.cubic_feet > 0 {
+    all.push(Bulk { cubic_feet: sort.cubic_feet, pounds: sort.pounds })
+  }
+
   all
 }
 
 fn holds(truck: Truck, load: [Bulk]) -> Bool {
-  load.sum(piece => piece.cubic_feet) <= truck.cubic_feet and load.sum(piece => piece.pounds) <= truck.pounds
+  load.sum(piece => piece.cubic_feet) <= truck.cubic_feet
+    and load.sum(piece => piece.pounds) <= truck.pounds
 }
 
 // Fills one truck at a time, from the bulkiest piece down, and leaves the rest on the curb.

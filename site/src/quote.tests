@@ -1,5 +1,5 @@
 import test_tabs { css, open_tab }
-import ./steps { pick_team, tap }
+import ./steps { add_custom, pick_team, tap }
 
 with test_tabs
 
@@ -39,4 +39,54 @@ test "the quote names the customer, both doors and the team that was picked" {
     "¾ – 1 h",
   ]
   expect tab.has_text(css(".terms"), "$225 an hour, plus $250 once. You supply the cartons")
+}
+
+test "the quote's price and its lines are those of the team that was picked" {
+  // Five movers and the large truck are $335 an hour, for 13 to 17 minutes and 40 on the road.
+  tab = open_tab("/")
+  tap(tab, ["Upright piano"])
+  pick_team(tab, "large", 5)
+  tab.click("Quote")
+  expect tab.texts(css(".range")) == ["$547 – $569"]
+  expect tab.texts(css(".charges td")).filter(cell => cell.starts_with("$"))
+    == ["$73 – $95", "$474", "$547 – $569"]
+}
+
+test "there's no quote for what no crew can lift, until it stays behind" {
+  tab = open_tab("/")
+  tap(tab, ["Sofa", "Bookcase"])
+  add_custom(tab, "Lathe", "40", "901")
+  tab.click("Quote")
+  expect tab.is_visible("This needs riggers") and tab.count(css(".range")) == 0
+  tab.click("Rooms")
+  tab.click("Lathe stays behind")
+  tab.click("Quote")
+  expect tab.texts(css(".range")) == ["$310 – $351"]
+}
+
+test "a piano that's tapped in another tab raises the crew on an open quote" {
+  (first, second) = (open_tab("/"), open_tab("/"))
+  tap(first, ["Sofa"])
+  pick_team(first, "large", 2)
+  first.click("Quote")
+  tap(second, ["Upright piano"])
+  expect first.texts(css(".facts dd b")) == ["Small truck, 1 trip, 4 movers"]
+  second.click("Upright piano stays behind")
+  expect first.texts(css(".facts dd b")) == ["Large truck, 1 trip, 2 movers"]
+}
+
+test "the quote names the company, an elevator and a long carry" {
+  tab = open_tab("/")
+  tap(tab, ["Sofa"])
+  tab.click("Rates")
+  tab.type("Company", "Swift Movers")
+  tab.click("Save")
+  tab.click("Stairs & route")
+  tab.type("Old home flights", "4")
+  tab.click("Old home has an elevator")
+  tab.type("Old home carry in feet", "100")
+  tab.click("Quote")
+  expect tab.is_visible("Prepared by Swift Movers")
+  expect tab.texts(css(".facts dd"))[..2]
+    == ["By elevator, 100 ft to the truck", "Street level, 25 ft to the truck"]
 }

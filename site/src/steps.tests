@@ -1,5 +1,13 @@
 // Steps and questions that the page tests share.
+import json
 import test_tabs { BrowserTab, css }
+import ./binder { Binder }
+import ./job { Job }
+
+// The page hears this as a save in another tab.
+pub fn store_job(tab: BrowserTab, job: Job) {
+  tab.store(:unsent, "estimates", json.encode(Binder { open: job }))
+}
 
 pub fn tap(tab: BrowserTab, labels: [Str]) {
   for label in labels { tab.click("Add {label}") }

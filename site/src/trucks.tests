@@ -1,5 +1,7 @@
 import test_tabs { css, open_tab }
-import ./steps { add_custom, bar_width, pick_team, tap, totals }
+import ./model { Home }
+import ./pricing { Range }
+import ./steps { add_custom, bar_width, pick_team, store_job, tap, totals }
 
 with test_tabs
 
@@ -73,4 +75,52 @@ test "each crew has its own hours, and one that may run past a day says so" {
   expect tab.is_visible("Each includes 1 h 40 min of driving and parking.")
   expect bar_width(tab, ".crew:nth-child(2) .track > :first-child") == "57%"
   expect bar_width(tab, ".crew:nth-child(2) .maybe") == "14%"
+}
+
+test "if nothing fits in a day, both the mover and the customer are told" {
+  tab = open_tab("/")
+  add_custom(tab, "Canoe", "700", "90")
+  for _ in 0..5 { tab.click("One more Canoe") }
+  tab.click("Truck & crew")
+  expect tab.texts(css(".verdict h2")) == ["Large truck, 3 trips, 6 movers"]
+  expect tab.texts(css(".reason"))
+    == ["Nothing is sure to finish in a 10-hour day, and this is the quickest."]
+
+  // That's 128,160 seconds of work and 160 minutes on the road, or 527 to 649 minutes.
+  tab.click("Quote")
+  expect tab.is_visible("8¾ – 11 h, which may take over a day")
+}
+
+test "a pick doesn't change what's recommended" {
+  tab = open_tab("/")
+  tap(tab, ["Sofa"])
+  pick_team(tab, "large", 5)
+  expect tab.texts(css(".verdict h2")) == ["Small truck, 1 trip, 2 movers"]
+  expect tab.texts(css(".reason")) == ["It's the cheapest way to finish in a 10-hour day."]
+  expect tab.count(css(".crew .badge")) == 1
+  expect tab.count(css(".truck-small .crew:first-child .badge")) == 1
+  expect tab.texts(css(".truck-large .crew[aria-pressed=true] .who b")) == ["5 movers"]
+  expect tab.texts(css(".totals .team dt")) == ["Large truck", "5 movers"]
+}
+
+test "each truck shows the trips, crews and prices of a plain model" (home: Home) {
+  set_time_limit(180s)
+  tab = open_tab("/")
+  tab.click("Truck & crew")
+  store_job(tab, home.job())
+  for size in TruckSize.all {
+    offers = home.offers().filter(offer => offer.team.truck == size)
+    expect tab.texts(css(".truck-{size.name} .crew:not(:disabled) .who b"))
+      == offers.map(offer => "{offer.team.movers} movers")
+    expect tab.texts(css(".truck-{size.name} .cost b"))
+      == offers.map(offer => wording.money_range(Range {
+        low: offer.dollars[0],
+        high: offer.dollars[1],
+      }))
+
+    if offers.first() is some(offer) {
+      expect tab.texts(css(".truck-{size.name} h3"))
+        == ["{size.label}, {wording.trips(offer.trips)}"]
+    }
+  }
 }

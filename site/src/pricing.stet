@@ -3,7 +3,7 @@ import ./crew { Movers }
 import ./job { Job }
 import ./rates { Truck }
 import ./room { Room }
-import ./tally { Tally }
+import ./tally
 
 // Handling may go this much faster or slower than expected, in percent.
 const good_day = 90
@@ -72,7 +72,8 @@ pub fn price(job: Job, truck: Truck, movers: Movers, trips: Size) -> Price {
   }
 
   rate = hourly(job, truck, movers)
-  rooms = job.rooms.map(room => charge(room.id, tally.of_room(job, room), movers, rate))
+  var rooms = List<RoomCharge>()
+  for room in job.rooms { rooms.push(charge(job, room, movers, rate)) }
 
   // The truck drives back for each trip but the last.
   road_minutes = trips * setup_minutes + max(2 * trips - 1, 0) * job.drive_minutes
@@ -88,7 +89,10 @@ pub fn price(job: Job, truck: Truck, movers: Movers, trips: Size) -> Price {
   Price { rooms, road_minutes, road_dollars, minutes, dollars }
 }
 
-fn charge(room_id: Int, load: Tally, movers: Movers, rate: Size) -> RoomCharge {
+fn charge(job: Job, room: Room, movers: Movers, rate: Size) -> RoomCharge {
+  claim is_charge_for(result, job, room, movers, rate)
+
+  load = tally.of_room(job, room)
   seconds: Size = load.work.seconds()
   minutes = Range {
     low: (seconds * good_day).ceil_div(60 * crew.pace(movers)),
@@ -100,7 +104,7 @@ fn charge(room_id: Int, load: Tally, movers: Movers, rate: Size) -> RoomCharge {
     high: cost(minutes.high, rate) + load.carton_dollars,
   }
 
-  RoomCharge { room_id, minutes, dollars }
+  RoomCharge { room_id: room.id, minutes, dollars }
 }
 
 fn cost(minutes: Int, rate: Size) -> Int { (minutes * rate).ceil_div(60) }

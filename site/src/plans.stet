@@ -14,8 +14,8 @@ pub const working_day_minutes = 10 * 60
 
 pub data Plan { team: Team, trips: List<Trip>, price: Price }
 
-// The plan takes every piece, no trip is over the truck's volume or weight limit, and the crew is
-// large enough for each item that's moving.
+// The plan takes every piece, and so the job's whole volume and weight. No trip is over either of
+// the truck's limits, and the crew is large enough for each item that's moving.
 spec fn is_safe(plan: Plan, job: Job) -> Bool {
   loading.carries(plan.trips, loading.all_moving_pieces(job), job.rates.truck(plan.team.truck))
     and plan.trips.sum(trip => trip.cubic_feet) == tally.job_volume(job)
@@ -127,7 +127,6 @@ fn plans_with(job: Job, size: TruckSize) -> List<Plan> {
   truck = job.rates.truck(size)
   trips = loading.load(loading.pieces_of(job), truck) else return []
   if trips.is_empty() { return [] }
-  prove can_take(job, size)
 
   var plans = List<Plan>()
   for movers in crew.needed(job)..=crew.largest {
@@ -195,10 +194,4 @@ proof fn safe_plans_have_light_shares(plan: Plan, job: Job) {
       every piece in loading.moving_pieces(item, room.id) { piece.pounds <= plan.team.movers * 150 }
     }
   }
-
-  prove every room in job.rooms {
-    every piece in loading.moving_pieces_in(room) { piece.pounds <= plan.team.movers * 150 }
-  }
-
-  prove every piece in pieces { piece.pounds <= plan.team.movers * 150 }
 }

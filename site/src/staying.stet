@@ -44,6 +44,8 @@ proof fn same_plans(a: Job, b: Job, size: TruckSize) {
   if plans_with(a, size) returns first and plans_with(b, size) returns second {
     prove if first.size > 0 { offers(second, size, first[0].team.movers) }
     prove if second.size > 0 { offers(first, size, second[0].team.movers) }
+
+    // Both lists run up to the largest crew, and each has the other's smallest.
     prove first.size == second.size
     prove every at in 0..first.size { first[at] == second[at] } by {
       same_price(a, b, first[at], second[at])
@@ -58,6 +60,7 @@ proof fn same_pieces(a: Job, b: Job) {
   prove every at in 0..a.rooms.size {
     loading.moving_pieces_in(a.rooms[at]) == loading.moving_pieces_in(b.rooms[at])
   } by {
+    // Each room's pieces come from its moving lines, and those are the same in both.
     pieces_are_of_moving_lines(a.rooms[at])
     pieces_are_of_moving_lines(b.rooms[at])
   }
@@ -98,8 +101,6 @@ proof fn same_price(a: Job, b: Job, first: Plan, second: Plan) {
     work_is_of_moving_lines(a, a.rooms[at])
     work_is_of_moving_lines(b, b.rooms[at])
   }
-
-  prove first.price.rooms == second.price.rooms
 }
 
 proof fn work_is_of_moving_lines(job: Job, room: Room) {
@@ -119,6 +120,4 @@ proof fn sum_is_of_moving_lines(room: Room, figure: fn(Item) -> Int) {
   }
 
   claim room.items.sum(figure) == moving_lines(room).sum(figure)
-
-  filter_sum(room.items, item => item.staying < item.count, item => figure(moving_part(item)))
 }

@@ -54,3 +54,12 @@ test "a line can be moved to another room, or removed" {
   tab.click("Remove from the list")
   expect totals(tab)[0] == "8 cu ft"
 }
+
+test "all of a long line can stay, and go again" {
+  tab = open_tab("/")
+  for _ in 0..4 { tap(tab, ["Bookcase"]) }
+  tab.type("Bookcase stays behind", "All stay")
+  expect totals(tab) == ["0 cu ft", "0 lb", "0", "None yet"]
+  tab.type("Bookcase stays behind", "All go")
+  expect totals(tab)[..3] == ["128 cu ft", "1,280 lb", "24"]
+}

@@ -1,4 +1,4 @@
-import test_tabs { open_tab }
+import test_tabs { css, open_tab }
 import ./steps { tap, totals }
 
 with test_tabs
@@ -40,4 +40,31 @@ test "new rates reach new estimates, but not one that was filed" {
   tab.click("New estimate")
   tap(tab, ["Sofa", "Bookcase"])
   expect totals(tab)[5] == "$330 – $371"
+}
+
+test "each figure reaches its own truck, and a filed estimate keeps its trucks" {
+  tab = open_tab("/")
+  tap(tab, ["Sofa", "Bookcase"])
+  tab.click("Rates")
+  for (truck, figures) in [("Large", [1200, 9000, 200, 70]), ("Small", [500, 3000, 50, 10])] {
+    for at, field in ["usable cubic feet", "payload in pounds", "$ a move", "$ an hour"] {
+      tab.type("{truck} truck {field}", "{figures[at]}")
+    }
+  }
+
+  tab.click("Save")
+  tab.click("Estimates")
+  tab.click("New estimate")
+  tab.click("Rates")
+  tab.type("Large truck payload in pounds", "7000")
+  tab.click("Save")
+  tab.click("Estimates")
+  tab.click("Open Unnamed customer")
+  tab.click("Truck & crew")
+  expect tab.texts(css(".trucks hgroup p"))
+    == ["Holds 1,200 cu ft and 9,000 lb", "Holds 500 cu ft and 3,000 lb"]
+
+  // Two movers take 90 to 107 minutes, at $3 a minute with the large truck and $2 with the small.
+  // The cartons are $12.
+  expect tab.texts(css(".crew:first-child .cost b")) == ["$482 – $533", "$242 – $276"]
 }

@@ -30,3 +30,18 @@ test "a carry is long only past 50 feet" {
   job = Job { origin: Access { carry_feet: 75 }, destination: Access { carry_feet: 150 } }
   expect conditions_on(job, :ground).stretches == 5
 }
+
+test "each kind of work is added up by itself, over lines and rooms" {
+  // Each armoire has the figures above, but only the two upstairs have three flights.
+  var job = Job { origin: Access { flights: 1, carry_feet: 100 } }
+  for floor in [Floor.second, Floor.ground] {
+    id = job.add_room(:bedroom, floor)
+    for _ in 0..2 {
+      job.change_room(id, room => room.adopt(Item(0, :stock(:armoire))))
+    }
+  }
+
+  work = Work { packing: 2880, teardown: 14_400, carrying: 13_480, stairs: 2480, long_carry: 1136 }
+  expect of_job(job)
+    == Tally { cubic_feet: 284, pounds: 1240, cartons: 8, carton_dollars: 112, work }
+}

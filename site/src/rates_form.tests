@@ -1,5 +1,5 @@
 import test_tabs { css, open_tab }
-import ./steps { tap, totals }
+import ./steps { in_estimates, set_hourly, tap, totals }
 
 with test_tabs
 
@@ -67,4 +67,19 @@ test "each figure reaches its own truck, and a filed estimate keeps its trucks" 
   // Two movers take 90 to 107 minutes, at $3 a minute with the large truck and $2 with the small.
   // The cartons are $12.
   expect tab.texts(css(".crew:first-child .cost b")) == ["$482 – $533", "$242 – $276"]
+}
+
+test "undoing the rates on an old estimate gives new ones today's rates back" {
+  tab = open_tab("/")
+  tab.type("Customer", "Ada")
+  in_estimates(tab, "New estimate")
+  set_hourly(tab, 70)
+  in_estimates(tab, "Open Ada")
+
+  // Ada's own rate is $55, so saving that changes only the rate for new estimates.
+  set_hourly(tab, each(60, 55))
+  tab.click("Undo")
+  in_estimates(tab, "New estimate")
+  tab.click("Rates")
+  expect tab.value("Each mover, $ an hour") == "70"
 }

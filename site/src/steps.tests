@@ -33,3 +33,15 @@ pub fn bar_width(tab: BrowserTab, selector: Str) -> Text {
   style = tab.attribute(css(selector), "style") else panic("a bar has a width")
   style.replace("width:", "").replace(";", "").trim()
 }
+
+pub fn set_hourly(tab: BrowserTab, dollars: Int) {
+  tab.click("Rates")
+  tab.type("Each mover, $ an hour", "{dollars}")
+  tab.click("Save")
+}
+
+// Presses one of the buttons in the list of estimates.
+pub fn in_estimates(tab: BrowserTab, button: Str) {
+  tab.click("Estimates")
+  tab.click(button)
+}

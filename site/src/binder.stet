@@ -28,11 +28,18 @@ pub fn Binder.reopen(edit self, job: Job) {
   @start(found)
 }
 
-// Puts back another version of the open job. If that undoes a change of rates, it does so for new
-// estimates too.
-pub fn Binder.restore(edit self, take version: Job) {
-  if version.rates != @open.rates { @rates = version.rates }
-  @open = version
+// All that the mover can change while one estimate is open, and so all that Undo puts back.
+pub data Version { job: Job, usual_rates: Rates }
+
+pub fn Binder.version(self) -> Version { Version { job: @open, usual_rates: @rates } }
+
+pub fn Binder.revise(edit self, make_change: fn(edit Version)) {
+  claim @filed == old @filed
+
+  var version = @version()
+  make_change(edit version)
+  @open = version.job
+  @rates = version.usual_rates
 }
 
 pub fn Binder.discard(edit self, job: Job) {

@@ -1,7 +1,7 @@
 // The page's state: the job that's open, and all that follows from it.
 import storage
 import extra/undo { History }
-import ./binder { Binder }
+import ./binder { Binder, Version }
 import ./item { Item }
 import ./job { Job }
 import ./plans
@@ -17,7 +17,7 @@ live saved = storage.slot(
   on.outside_change: forget_history(),
 )
 
-var history = History<Job>.new(max_steps: 200)
+var history = History<Version>.new(max_steps: 200)
 var is_mid_gesture = false
 var room_id = 1
 
@@ -36,17 +36,21 @@ pub live room: Room? = @job.room(@room_id) else @job.rooms.first()
 pub fn enter_room(id: Int) { @room_id = id }
 
 // Changes the open job, as one step for Undo.
-pub fn change(make_change: pure fn(edit Job)) {
+pub fn change(make_change: pure fn(edit Job)) { take_step(it => make_change(edit it.job)) }
+
+// For typing and sliding, where all the changes until `end_gesture` are one step.
+pub fn adjust(make_change: pure fn(edit Job)) { extend_step(it => make_change(edit it.job)) }
+
+fn take_step(make_change: pure fn(edit Version)) {
   end_gesture()
-  adjust(make_change)
+  extend_step(make_change)
   end_gesture()
 }
 
-// For typing and sliding, where all the changes until `end_gesture` are one step.
-pub fn adjust(make_change: pure fn(edit Job)) {
-  before = copy @job
-  @saved.change(it => make_change(edit it.open))
-  if @is_mid_gesture or @job == before { return }
+fn extend_step(make_change: pure fn(edit Version)) {
+  before = @saved.value.version()
+  @saved.change(it => it.revise(make_change))
+  if @is_mid_gesture or @saved.value.version() == before { return }
   @history.record(before)
   @is_mid_gesture = true
 }
@@ -68,22 +72,24 @@ pub fn add_room(kind: RoomKind, floor: Floor) {
 }
 
 pub fn set_rates(rates: Rates) {
-  change(it => it.rates = copy rates)
-  @saved.change(it => it.rates = copy rates)
+  take_step(it => {
+    it.job.rates = copy rates
+    it.usual_rates = copy rates
+  })
 }
 
 pub fn undo_step() {
-  var version = copy @job
+  var version = @saved.value.version()
   if @history.undo(edit version) { restore(version) }
 }
 
 pub fn redo_step() {
-  var version = copy @job
+  var version = @saved.value.version()
   if @history.redo(edit version) { restore(version) }
 }
 
-fn restore(version: Job) {
-  @saved.change(it => it.restore(version))
+fn restore(version: Version) {
+  @saved.change(it => it.revise(current => current = copy version))
   end_gesture()
 }
 

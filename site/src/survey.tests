@@ -1,7 +1,7 @@
 // Generated sessions, which compare all that's saved, and not only what a step was meant to change.
 import json
-import test_tabs { BrowserTab, open_tab }
-import ./steps { add_custom, pick_team, set_hourly, tap }
+import test_tabs { BrowserTab, css, open_tab }
+import ./steps { add_custom, in_estimates, pick_team, set_hourly, tap }
 
 with test_tabs
 
@@ -91,4 +91,28 @@ test "Undo puts back all that a step changed, and Redo does it again" (
   expect stored(tab) == before and tab.is_disabled("Undo")
   tab.click("Redo")
   expect stored(tab) == after
+}
+
+// A tab hears of another's save only some time after it, and may act in between.
+fn save_elsewhere(tab: BrowserTab, is_heard: Bool, make_change: fn(edit Binder)) {
+  var newest = stored(tab)
+  make_change(edit newest)
+  tab.store(:unsent, "estimates", json.encode(newest), is_heard: is_heard)
+}
+
+test "a room isn't removed from an estimate that another tab has opened meanwhile" {
+  (first, second) = (open_binder(55, 55, 55), open_tab("/"))
+  first.click("Edit room")
+  in_estimates(second, "Open Ada")
+  if first.is_visible("Remove room") { first.click("Remove room") }
+  expect stored(first).open == estimate("Ada", 55)
+}
+
+test "Undo doesn't replace an estimate that another tab has just opened" {
+  tab = open_binder(55, 55, 55)
+  tap(tab, ["Rug"])
+  save_elsewhere(tab, false, it => it.reopen(estimate("Ada", 55)))
+  tab.click("Undo")
+  tab.click("Estimates")
+  expect tab.texts(css(".list b")) == ["Ada", "Bob"]
 }

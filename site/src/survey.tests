@@ -1,7 +1,7 @@
 // Generated sessions, which compare all that's saved, and not only what a step was meant to change.
 import json
-import test_tabs { BrowserTab, css, open_tab }
-import ./steps { add_custom, in_estimates, pick_team, set_hourly, tap }
+import test_tabs { BrowserTab, css, open_tab, role }
+import ./steps { in_estimates, tap }
 
 with test_tabs
 
@@ -22,32 +22,45 @@ type Edit =
   | pick_team
   | set_rate(Hourly)
 
-fn make(tab: BrowserTab, step: Edit) {
+// Opens the step's form, menu or screen, and does all but the last press.
+fn begin(tab: BrowserTab, step: Edit) {
   match step {
-    :tap_rug => tap(tab, ["Rug"])
-    :leave_sofa => tab.click("Sofa stays behind")
-    :move_sofa => click_each(tab, ["More for Sofa", "Move to Kitchen"])
-    :remove_sofa => click_each(tab, ["More for Sofa", "Remove from the list"])
-    :add_custom => add_custom(tab, "Kiln", "18", "200")
-    :add_room => click_each(tab, ["Add a room", "Garage"])
-    :rename_room => {
+    :tap_rug | :leave_sofa | :name_customer => return
+    :move_sofa | :remove_sofa => tab.click("More for Sofa")
+    :add_custom => {
+      tab.click("Something else")
+      tab.type("Name", "Kiln")
+      tab.type("Cubic feet", "18")
+      tab.type("Pounds", "200")
+    }
+    :add_room => tab.click("Add a room")
+    :rename_room | :remove_room => {
       tab.click("Edit room")
       tab.type("Name", "Den")
-      tab.click("Save")
     }
-    :remove_room => click_each(tab, ["Edit room", "Remove room"])
-    :name_customer => tab.type("Customer", "Cy")
-    :add_stairs => {
-      tab.click("Stairs & route")
-      tab.type("Old home flights", "2")
+    :add_stairs => tab.click("Stairs & route")
+    :pick_team => tab.click("Truck & crew")
+    :set_rate(dollars) => {
+      tab.click("Rates")
+      tab.type("Each mover, $ an hour", "{dollars}")
     }
-    :pick_team => pick_team(tab, "large", 5)
-    :set_rate(dollars) => set_hourly(tab, dollars)
   }
 }
 
-fn click_each(tab: BrowserTab, labels: [Str]) {
-  for label in labels { tab.click(label) }
+fn finish(tab: BrowserTab, step: Edit) {
+  match step {
+    :tap_rug => tap(tab, ["Rug"])
+    :leave_sofa => tab.click("Sofa stays behind")
+    :move_sofa => tab.click("Move to Kitchen")
+    :remove_sofa => tab.click("Remove from the list")
+    :add_custom => tab.click("Add it")
+    :add_room => tab.click("Garage")
+    :rename_room | :set_rate(_) => tab.click("Save")
+    :remove_room => tab.click("Remove room")
+    :name_customer => tab.type("Customer", "Cy")
+    :add_stairs => tab.type("Old home flights", "2")
+    :pick_team => tab.click(css(".truck-large .crew:last-child"))
+  }
 }
 
 fn estimate(customer: Str, mover_hourly: Hourly) -> Job {
@@ -82,7 +95,8 @@ test "Undo puts back all that a step changed, and Redo does it again" (
   set_time_limit(180s)
   tab = open_binder(own, usual, usual)
   before = stored(tab)
-  make(tab, step)
+  begin(tab, step)
+  finish(tab, step)
   after = stored(tab)
   expect tab.is_disabled("Undo") == (after == before)
   if after == before { return }
@@ -115,4 +129,46 @@ test "Undo doesn't replace an estimate that another tab has just opened" {
   tab.click("Undo")
   tab.click("Estimates")
   expect tab.texts(css(".list b")) == ["Ada", "Bob"]
+}
+
+test "no form or menu outlasts the estimate that it was opened for" (step: Edit, adas: Hourly) {
+  set_time_limit(180s)
+  tab = open_binder(55, adas, 55)
+  begin(tab, step)
+  save_elsewhere(tab, true, it => it.reopen(estimate("Ada", adas)))
+  expect tab.count(role(:dialog)) == 0 and tab.count(role(:menu)) == 0
+}
+
+test "no step or Undo reaches an estimate that the tab hasn't shown yet" (step: Edit) {
+  set_time_limit(180s)
+  tab = open_binder(55, 56, 57)
+  begin(tab, step)
+  save_elsewhere(tab, false, it => it.reopen(estimate("Ada", 56)))
+  theirs = stored(tab)
+  finish(tab, step)
+  expect stored(tab) == theirs and tab.is_disabled("Undo")
+  tab.click("Rooms")
+  expect tab.value("Customer") == "Ada"
+}
+
+test "Undo keeps another tab's work, whenever that's heard of" (
+  step: Edit,
+  is_heard: Bool,
+  is_theirs_first: Bool,
+) {
+  set_time_limit(180s)
+  tab = open_binder(55, 56, 57)
+  tap(tab, ["Armchair"])
+  begin(tab, step)
+  if is_theirs_first {
+    save_elsewhere(tab, is_heard, it => it.open.drive_minutes = 90)
+  }
+
+  finish(tab, step)
+  if not is_theirs_first {
+    save_elsewhere(tab, is_heard, it => it.open.drive_minutes = 90)
+  }
+
+  while not tab.is_disabled("Undo") { tab.click("Undo") }
+  expect stored(tab).open.drive_minutes == 90
 }

@@ -75,14 +75,7 @@ view Page() {
       if survey.is_unreadable {
         <p class="alert warning" role="alert">"Your saved estimates couldn't be read."</p>
       }
-      <tabs.Panel id="steps" class="panel">
-        match @step {
-          :rooms => <Walkthrough/>
-          :route => <Route/>
-          :trucks => <Trucks/>
-          :quote => <Quote/>
-        }
-      </tabs.Panel>
+      <tabs.Panel id="steps" class="panel"><CurrentStep key={survey.opening}/></tabs.Panel>
     </main>
     <TotalsBar/>
     <dialog.ConfirmDialog/>
@@ -91,9 +84,17 @@ view Page() {
   </div>
 }
 
+view CurrentStep() {
+  match @step {
+    :rooms => <Walkthrough/>
+    :route => <Route/>
+    :trucks => <Trucks/>
+    :quote => <Quote/>
+  }
+}
+
 view Tools() {
   var shows_estimates = false
-  var shows_rates = false
 
   <div class="tools">
     <button
@@ -114,17 +115,23 @@ view Tools() {
     >
       <Icon name={icons.redo_2}/>
     </button>
-    <button class="ghost" aria-label="Rates" on.click={@shows_rates = true}>
-      <Icon name={icons.circle_dollar_sign}/>
-      <span class="wide-only">"Rates"</span>
-    </button>
+    <RatesButton key={survey.opening}/>
     <button class="ghost" aria-label="Estimates" on.click={@shows_estimates = true}>
       <Icon name={icons.folder_open}/>
       <span class="wide-only">"Estimates"</span>
     </button>
   </div>
-  if @shows_rates { <RatesForm on.close={@shows_rates = false}/> }
   if @shows_estimates {
     <Estimates on.start={go_to(:rooms)} on.close={@shows_estimates = false}/>
   }
+}
+
+view RatesButton() {
+  var shows_form = false
+
+  <button class="ghost" aria-label="Rates" on.click={@shows_form = true}>
+    <Icon name={icons.circle_dollar_sign}/>
+    <span class="wide-only">"Rates"</span>
+  </button>
+  if @shows_form { <RatesForm on.close={@shows_form = false}/> }
 }

@@ -3,22 +3,30 @@ import json { Json }
 import ./job { Job }
 import ./rates { Rates }
 
-// A new estimate starts with `rates`, which are the ones that were saved last.
-pub data Binder { open: Job, filed: List<Job> = [], rates: Rates = Rates {} }
+pub data Binder {
+  open: Job,
+  filed: List<Job> = [],
+  // A new estimate starts with these, which are the ones that were saved last.
+  rates: Rates = Rates {},
+  // Goes up whenever another job is opened, so that a tab can tell if it's still on the same one.
+  opening: Int = 0,
+}
 
 pub Binder is Json
 
 // Opens another job. The one that was open is filed, unless nothing was ever written in it.
 pub fn Binder.start(edit self, take job: Job) {
-  claim @open == old job
+  claim @open == old job and @opening > old @opening
   claim @filed == (if is_blank(old @open) { old @filed } else { [old @open] + old @filed })
 
+  @opening += 1
   previous = replace(edit @open, job)
   if not is_blank(previous) { @filed.insert(0, previous) }
 }
 
 pub fn Binder.reopen(edit self, job: Job) {
   claim @open == (if (old @filed).has(job) { job } else { old @open })
+  claim @opening > old @opening or identical(self, old self)
   claim every other: Job {
     is_blank(other) or copies(self, other) == copies(old self, other)
   }
@@ -33,9 +41,12 @@ pub data Version { job: Job, usual_rates: Rates }
 
 pub fn Binder.version(self) -> Version { Version { job: @open, usual_rates: @rates } }
 
-pub fn Binder.revise(edit self, make_change: fn(edit Version)) {
-  claim @filed == old @filed
+// `opening` says which job the mover was looking at. No other one is changed.
+pub fn Binder.revise(edit self, opening: Int, make_change: fn(edit Version)) {
+  claim @filed == old @filed and @opening == old @opening
+  claim if opening != old @opening { identical(self, old self) }
 
+  if opening != @opening { return }
   var version = @version()
   make_change(edit version)
   @open = version.job

@@ -30,6 +30,9 @@ pub live comparison = plans.compare(@job)
 pub live can_undo = @history.can_undo()
 pub live can_redo = @history.can_redo()
 
+// A view that can have a form or a menu open is keyed by this, so that it goes with its estimate.
+pub live opening = @saved.value.opening
+
 // The room that the mover is standing in, or the first if that has gone.
 pub live room: Room? = @job.room(@room_id) else @job.rooms.first()
 
@@ -49,10 +52,23 @@ fn take_step(make_change: pure fn(edit Version)) {
 
 fn extend_step(make_change: pure fn(edit Version)) {
   before = @saved.value.version()
-  @saved.change(it => it.revise(make_change))
+  if not revise(make_change) { return }
   if @is_mid_gesture or @saved.value.version() == before { return }
   @history.record(before)
   @is_mid_gesture = true
+}
+
+// Returns false if another tab had got there first, and this one was showing an older version.
+fn revise(make_change: pure fn(edit Version)) -> ignorable Bool {
+  (shown, shown_opening) = (@saved.value.version(), @opening)
+  was_current = @saved.change(it => {
+    is_current = it.opening == shown_opening and it.version() == shown
+    it.revise(shown_opening, make_change)
+    is_current
+  })
+
+  if not was_current { forget_history() }
+  was_current
 }
 
 pub fn end_gesture() { @is_mid_gesture = false }
@@ -89,7 +105,8 @@ pub fn redo_step() {
 }
 
 fn restore(version: Version) {
-  @saved.change(it => it.revise(current => current = copy version))
+  shown = @saved.value.version()
+  revise(it => if it == shown { it = copy version })
   end_gesture()
 }
 

@@ -83,3 +83,15 @@ test "undoing the rates on an old estimate gives new ones today's rates back" {
   tab.click("Rates")
   expect tab.value("Each mover, $ an hour") == "70"
 }
+
+test "a form that was left open doesn't take back a payload that another tab has lowered" {
+  (first, second) = (open_tab("/"), open_tab("/"))
+  tap(first, ["Sofa", "Bookcase", "Rug"])
+  first.click("Rates")
+  first.type("Company", "Swift Movers")
+  second.click("Rates")
+  second.type("Small truck payload in pounds", "539")
+  second.click("Save")
+  first.click("Save")
+  expect totals(first)[1] == "540 lb" and totals(first)[3] == "2 trips"
+}

@@ -20,6 +20,8 @@ pub data Access {
   carry_feet: CarryFeet = 25,
 }
 
+pub type End = origin | destination
+
 // A truck, and the number of movers that go with it.
 pub data Team { truck: TruckSize, movers: Int }
 
@@ -45,6 +47,10 @@ pub fn Job.new(take rates: Rates) -> Job {
   var job = Job { rates }
   for kind in [RoomKind.living, RoomKind.kitchen, RoomKind.bedroom] { job.add_room(kind, :ground) }
   job
+}
+
+pub fn Job.access(self, end: End) -> edit Access {
+  if end == :origin { @origin } else { @destination }
 }
 
 pub fn Job.room(self, id: Int) -> read Room? { @rooms.first_where(room => room.id == id) }

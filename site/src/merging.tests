@@ -36,9 +36,12 @@ fn open_walk_up(browser: Str) -> BrowserTab {
   tab
 }
 
-// Changes a field whose form is open, and goes back to the rooms.
-fn fill_in(tab: BrowserTab, field: Field) {
-  if field.text is some(text) { tab.type(field.label, text) } else { tab.click(field.label) }
+// Changes fields of the form that's open, and goes back to the rooms.
+fn fill_in(tab: BrowserTab, changed: [Field]) {
+  for one in changed {
+    if one.text is some(text) { tab.type(one.label, text) } else { tab.click(one.label) }
+  }
+
   tab.click(if tab.is_visible("Save") { "Save" } else { "Rooms" })
 }
 
@@ -47,15 +50,14 @@ test "two tabs that change different fields end up as one tab would" {
   mine = Field.all[each(0..Field.all.size)]
   (tab, alone) = (open_walk_up("shared"), open_walk_up("alone"))
   tab.click(mine.form)
-  for theirs in Field.all {
-    if theirs == mine { continue }
-    alone.click(theirs.form)
-    fill_in(alone, theirs)
+  for form in ["Rates", "Edit room", "Stairs & route"] {
+    alone.click(form)
+    fill_in(alone, Field.all.filter(theirs => theirs.form == form and theirs != mine))
   }
 
   tab.store(:unsent, "estimates", alone.stored(:unsent, "estimates"), is_heard: each(true, false))
-  fill_in(tab, mine)
+  fill_in(tab, [mine])
   alone.click(mine.form)
-  fill_in(alone, mine)
+  fill_in(alone, [mine])
   expect tab.stored(:unsent, "estimates") == alone.stored(:unsent, "estimates")
 }

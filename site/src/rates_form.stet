@@ -4,10 +4,11 @@ import ./rates { Truck, TruckSize }
 import ./survey
 
 pub view RatesForm(on.close) {
+  var shown = survey.job.rates
   var draft = survey.job.rates
 
   fn save() {
-    survey.set_rates(@draft)
+    survey.set_rates(@shown, @draft)
     on.close()
   }
 

@@ -2,6 +2,7 @@
 import widgets/dialog
 import widgets/toasts
 import ./drawings { Picture }
+import ./merging
 import ./room { Floor, Room, RoomKind }
 import ./suggestions
 import ./survey
@@ -32,13 +33,14 @@ pub view AddRoom(on.close) {
 }
 
 pub view EditRoom(room: Room, on.close) {
+  var first_shown = room
   var name = room.name
   var floor = room.floor
 
-  fn save(new_name: Str, new_floor: Floor) {
+  fn save(shown: Room, new_name: Text, new_floor: Floor) {
     survey.change_room(room.id, it => {
-      it.name = new_name
-      it.floor = new_floor
+      it.name = merging.field(shown.name, new_name, it.name)
+      it.floor = merging.field(shown.floor, new_floor, it.floor)
     })
 
     on.close()
@@ -51,7 +53,7 @@ pub view EditRoom(room: Room, on.close) {
   }
 
   <dialog.Dialog aria-label="This room" on.close={on.close()}>
-    <form on.submit={save(@name.trim(), @floor)}>
+    <form on.submit={save(@first_shown, @name.trim(), @floor)}>
       <h2>"Edit this room"</h2>
       <label>"Name" <input maxlength="40" value={edit @name}/></label>
       <FloorField floor={edit @floor}/>

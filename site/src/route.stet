@@ -1,6 +1,6 @@
 // The second step: the stairs and the carry at each home, and the drive between them.
 import ./doorway { Doorway }
-import ./job { Access, max_carry_feet, max_drive_minutes, max_flights }
+import ./job { End, max_carry_feet, max_drive_minutes, max_flights }
 import ./survey
 import ./tally { free_carry_feet, stretch_feet }
 import ./wording
@@ -10,16 +10,8 @@ pub view Route() {
   job = survey.job
 
   <div class="route">
-    <Home
-      title="Old home"
-      access={job.origin}
-      on.change={survey.adjust(it => it.origin = copy value)}
-    />
-    <Home
-      title="New home"
-      access={job.destination}
-      on.change={survey.adjust(it => it.destination = copy value)}
-    />
+    <Home title="Old home" end={:origin}/>
+    <Home title="New home" end={:destination}/>
     <section class="card stack">
       <h2>"The move"</h2>
       <label>
@@ -60,7 +52,9 @@ pub view Route() {
   </div>
 }
 
-view Home(title: Str, access: Access, on.change: Access) {
+view Home(title: Str, end: End) {
+  access = survey.job.access(end)
+
   <section class="card stack">
     <h2>{title}</h2>
     <Doorway access={access}/>
@@ -69,7 +63,7 @@ view Home(title: Str, access: Access, on.change: Access) {
       placeholder="Address"
       maxlength="120"
       value={access.address}
-      on.input={on.change(Access { ..access, address: value })}
+      on.input={survey.adjust(it => it.access(end).address = copy value)}
     />
     <label>
       <span>"Stairs to the front door" <b>{access.flights.with_noun("flight", "flights")}</b></span>
@@ -79,7 +73,7 @@ view Home(title: Str, access: Access, on.change: Access) {
         min="0"
         max={max_flights}
         value={access.flights}
-        on.input={on.change(Access { ..access, flights: value })}
+        on.input={survey.adjust(it => it.access(end).flights = value)}
       />
     </label>
     <label>
@@ -95,7 +89,7 @@ view Home(title: Str, access: Access, on.change: Access) {
         max={max_carry_feet}
         step={stretch_feet}
         value={access.carry_feet}
-        on.input={on.change(Access { ..access, carry_feet: value })}
+        on.input={survey.adjust(it => it.access(end).carry_feet = value)}
       />
     </label>
     <label>
@@ -105,7 +99,7 @@ view Home(title: Str, access: Access, on.change: Access) {
         aria-label="{title} has an elevator"
         disabled={access.flights == 0}
         checked={access.has_elevator}
-        on.change={on.change(Access { ..access, has_elevator: checked })}
+        on.change={survey.change(it => it.access(end).has_elevator = checked)}
       />
       "There's an elevator, which counts as one flight"
     </label>

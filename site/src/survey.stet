@@ -4,6 +4,7 @@ import extra/undo { History }
 import ./binder { Binder, Version }
 import ./item { Item }
 import ./job { Job }
+import ./merging
 import ./plans
 import ./rates { Rates }
 import ./room { Floor, Room, RoomKind }
@@ -87,10 +88,10 @@ pub fn add_room(kind: RoomKind, floor: Floor) {
   if @job.rooms.last() is some(added) { @room_id = added.id }
 }
 
-pub fn set_rates(rates: Rates) {
+pub fn set_rates(shown: Rates, typed: Rates) {
   take_step(it => {
-    it.job.rates = copy rates
-    it.usual_rates = copy rates
+    it.job.rates = merging.all_rates(shown, typed, it.job.rates)
+    it.usual_rates = it.job.rates
   })
 }
 

@@ -19,7 +19,7 @@ pub view CustomItem(room_id: Int, first_name: Str, on.close) {
     on.close()
   }
 
-  <dialog.Dialog aria-label="An item of your own" on.close={on.close()}>
+  <dialog.AlertDialog aria-label="An item of your own" on.close={on.close()}>
     <form on.submit={add()}>
       <h2>"What else is there?"</h2>
       <label>
@@ -36,5 +36,5 @@ pub view CustomItem(room_id: Int, first_name: Str, on.close) {
         <button class="primary" disabled={@name.is_blank()}>"Add it"</button>
       </footer>
     </form>
-  </dialog.Dialog>
+  </dialog.AlertDialog>
 }

@@ -12,7 +12,7 @@ pub view RatesForm(on.close) {
     on.close()
   }
 
-  <dialog.Dialog aria-label="Rates and trucks" on.close={on.close()}>
+  <dialog.AlertDialog aria-label="Rates and trucks" on.close={on.close()}>
     <form on.submit={save()}>
       <hgroup>
         <h2>"Rates and trucks"</h2>
@@ -32,7 +32,7 @@ pub view RatesForm(on.close) {
         <button class="primary">"Save"</button>
       </footer>
     </form>
-  </dialog.Dialog>
+  </dialog.AlertDialog>
 }
 
 view TruckFields(size: TruckSize, edit truck: Truck) {

@@ -52,7 +52,7 @@ pub view EditRoom(room: Room, on.close) {
     survey.change(job => job.rooms.retain(other => other.id != id))
   }
 
-  <dialog.Dialog aria-label="This room" on.close={on.close()}>
+  <dialog.AlertDialog aria-label="This room" on.close={on.close()}>
     <form on.submit={save(@first_shown, @name.trim(), @floor)}>
       <h2>"Edit this room"</h2>
       <label>"Name" <input maxlength="40" value={edit @name}/></label>
@@ -63,7 +63,7 @@ pub view EditRoom(room: Room, on.close) {
         <button class="primary" disabled={@name.is_blank()}>"Save"</button>
       </footer>
     </form>
-  </dialog.Dialog>
+  </dialog.AlertDialog>
 }
 
 view FloorField(edit floor: Floor) {

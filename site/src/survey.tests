@@ -136,7 +136,7 @@ test "no form or menu outlasts the estimate that it was opened for" (step: Edit,
   tab = open_binder(55, adas, 55)
   begin(tab, step)
   save_elsewhere(tab, true, it => it.reopen(estimate("Ada", adas)))
-  expect tab.count(role(:dialog)) == 0 and tab.count(role(:menu)) == 0
+  expect tab.count(css("dialog[open]")) == 0 and tab.count(role(:menu)) == 0
 }
 
 test "no step or Undo reaches an estimate that the tab hasn't shown yet" (step: Edit) {

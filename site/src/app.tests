@@ -1,7 +1,7 @@
 import test_tabs { css, open_blank_tab, open_tab }
 import ./catalog { Kind }
 import ./job { Job }
-import ./steps { store_job, tap, totals }
+import ./steps { add_custom, store_job, tap, totals }
 
 with test_tabs
 
@@ -70,6 +70,15 @@ test "every step fits a phone" {
     tab.click(shown.label)
     expect not tab.overflows_horizontally(css("html"))
   }
+}
+
+test "the longest names fit a phone" {
+  set_time_limit(120s)
+  tab = open_tab("/")
+  tab.resize(360, 740)
+  add_custom(tab, "W".repeat(40), "700", "400")
+  tab.click("Truck & crew")
+  expect not tab.overflows_horizontally(css("html"))
 }
 
 test "saved text in which more stay than there are is refused, and the mover is told" {

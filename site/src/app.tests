@@ -76,9 +76,26 @@ test "the longest names fit a phone" {
   set_time_limit(120s)
   tab = open_tab("/")
   tab.resize(360, 740)
-  add_custom(tab, "W".repeat(40), "700", "400")
-  tab.click("Truck & crew")
-  expect not tab.overflows_horizontally(css("html"))
+  tab.type("Customer", "W".repeat(80))
+
+  // It's too much for the small truck, for both trucks, or for any crew.
+  (cubic_feet, pounds) = each(("700", "400"), ("1700", "400"), ("10", "1000"))
+  add_custom(tab, "W".repeat(40), cubic_feet, pounds)
+  for (form, field, longest) in [("Edit room", "Name", 40), ("Rates", "Company", 80)] {
+    tab.click(form)
+    tab.type(field, "W".repeat(longest))
+    tab.click("Save")
+  }
+
+  tab.click("Stairs & route")
+  for home in ["Old home", "New home"] { tab.type("{home} address", "W".repeat(120)) }
+  for shown in Step.all {
+    tab.click(shown.label)
+    expect not tab.overflows_horizontally(css("html"))
+  }
+
+  tab.click("Estimates")
+  expect not tab.overflows_horizontally(css("dialog[open]"))
 }
 
 test "saved text in which more stay than there are is refused, and the mover is told" {

@@ -1,0 +1,1 @@
+.no-quote { overflow-wrap: anywhere; }

@@ -16,7 +16,7 @@ pub Binder is Json
 
 // Opens another job. The one that was open is filed, unless nothing was ever written in it.
 pub fn Binder.start(edit self, take job: Job) {
-  claim @open == old job and @opening > old @opening
+  claim @open == old job and @opening > old @opening and @rates == old @rates
   claim @filed == (if is_blank(old @open) { old @filed } else { [old @open] + old @filed })
 
   @opening += 1
@@ -25,7 +25,7 @@ pub fn Binder.start(edit self, take job: Job) {
 }
 
 pub fn Binder.reopen(edit self, job: Job) {
-  claim @open == (if (old @filed).has(job) { job } else { old @open })
+  claim @open == (if (old @filed).has(job) { job } else { old @open }) and @rates == old @rates
   claim @opening > old @opening or identical(self, old self)
   claim every other: Job {
     is_blank(other) or copies(self, other) == copies(old self, other)
@@ -54,7 +54,7 @@ pub fn Binder.revise(edit self, opening: Int, make_change: fn(edit Version)) {
 }
 
 pub fn Binder.discard(edit self, job: Job) {
-  claim @open == old @open
+  claim identical(self, Binder { ..old self, filed: @filed })
   claim every other: Job {
     copies(self, other)
       == copies(old self, other) - (if other == job and (old @filed).has(job) { 1 } else { 0 })
@@ -69,9 +69,12 @@ spec fn copies(binder: Binder, job: Job) -> Int {
 }
 
 pub fn is_blank(job: Job) -> Bool {
-  // A blank job is thrown away, so it mustn't have a customer or anything that was tapped.
+  // A blank job is thrown away, so it mustn't have a customer, an address or a tap.
   claim if result {
-    job.customer == "" and every room in job.rooms { room.items.is_empty() }
+    job.customer == ""
+      and job.origin.address == ""
+      and job.destination.address == ""
+      and every room in job.rooms { room.items.is_empty() }
   }
 
   job == Job(job.rates)

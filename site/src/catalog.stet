@@ -88,3 +88,6 @@ pub fn Kind.is_loose(self) -> Bool { @cubic_feet == 0 }
 claim every kind: Kind {
   if kind.is_loose() { kind.pounds == 0 and kind.contents != :nothing } else { kind.pounds > 0 }
 }
+
+// Furniture weighs 2 to 30 pounds a cubic foot, so most figures can't gain or lose a digit unseen.
+claim every kind: Kind { 2 * kind.cubic_feet <= kind.pounds <= 30 * kind.cubic_feet }

@@ -1,6 +1,6 @@
 // Everything that the mover notes down about one move.
 import json { Json }
-import ./item { Article }
+import ./item { Article, Item }
 import ./rates { Rates, TruckSize }
 import ./room { Floor, Room, RoomKind, found, left_behind }
 
@@ -89,6 +89,13 @@ pub fn Job.move_item(edit self, item_id: Int, from_room: Int, to_room: Int) {
   claim every article: Article {
     @rooms.sum(room => left_behind(room.items, article))
       == (old @rooms).sum(room => left_behind(room.items, article))
+  }
+
+  // The line reaches the room that was chosen, as full as it was, and taken apart if it was.
+  claim if (old self).room(from_room) is some(source)
+      and source.items.first_where(item => item.id == item_id) is some(line)
+      and (old @rooms).find_where(room => room.id == to_room) is some(target) {
+    @rooms[target].items.last() is some(arrived) and arrived == Item { ..line, id: arrived.id }
   }
 
   from = @rooms.find_where(room => room.id == from_room) else return

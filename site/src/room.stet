@@ -89,6 +89,19 @@ pub fn Room.change_item(edit self, id: Int, change: fn(edit Item)) {
 
 // Takes one off a line, and drops the line at zero. The one that goes is a moving one, if any is.
 pub fn Room.remove_one(edit self, id: Int) {
+  // What was to stay behind never ends up on the truck, and no other line is touched.
+  claim if (old @items).first_where(line => line.id == id) is some(taken) {
+    every article: Article {
+      gone = if article == taken.article { min(taken.count, 1) } else { 0 }
+      found(@items, article) == found(old @items, article) - gone
+        and left_behind(@items, article)
+          == left_behind(old @items, article)
+            - (if taken.staying == taken.count { gone } else { 0 })
+    }
+  }
+
+  claim every line in old @items { line.id == id or @items.has(line) }
+
   at = @items.find_where(item => item.id == id) else return
   if @items[at].count <= 1 {
     _ = @items.remove(at)

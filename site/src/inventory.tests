@@ -1,5 +1,5 @@
 import test_tabs { BrowserTab, css, open_tab }
-import ./steps { tap }
+import ./steps { add_shelves, tap }
 
 with test_tabs
 
@@ -32,4 +32,18 @@ test "the download has every line" {
     "Bedroom,Armoire,1,0,2,71,310",
     "Bedroom,Shelf of books,1,0,1,2,40",
   ]
+}
+
+test "the trucks, the quote and the download all have a line's shared cartons" {
+  tab = open_tab("/")
+  add_shelves(tab, 10, "Half full")
+  tab.click("Truck & crew")
+  expect tab.count(css(".truck-small .cargo rect")) == 5
+  tab.click("Quote")
+  expect tab.texts(css(".charges td"))[..4] == ["Living room", "10 cu ft", "200 lb", "5"]
+  expect tab.texts(css(".cartons li")) == ["5 book"]
+  expect tab.texts(css(".inventory li small")) == ["5 book cartons"]
+  tab.click("Download inventory")
+  expect tab.downloads()[0].text().replace("\"", "").lines()[1..]
+    == ["Living room,Shelf of books,10,0,5,10,200"]
 }

@@ -84,23 +84,27 @@ pub fn Item.carton(self) -> Carton {
   if @article.contents() is :fills(_, carton) { carton } else { :medium }
 }
 
-// The cartons that one of these fills. A carton that's partly filled is still a carton.
-pub fn Item.cartons_each(self) -> Size {
-  // The contents all fit, and no carton is empty.
+// The cartons that the moving ones fill between them. One that's partly filled is still a carton.
+pub fn Item.cartons(self) -> Size {
+  claim result == moving_cartons(self)
+
+  // What's moving all fits, no carton is empty, and what stays behind has none.
   claim match @article.contents() {
     :nothing => result == 0
-    :fills(full, _) => (result - 1) * 100 < full * @fullness.percent <= result * 100
+    :fills(full, _) =>
+      (result - 1) * 100 < (@count - @staying) * full * @fullness.percent <= result * 100
   }
 
   :fills(when_full, _) = @article.contents() else return 0
-  (when_full * @fullness.percent).ceil_div(100)
+  (@moving() * when_full * @fullness.percent).ceil_div(100)
 }
-
-pub fn Item.cartons(self) -> Size { @moving() * @cartons_each() }
 
 // The cartons, volume and weight of the ones that are moving. These don't call `moving` or
 // `cartons`, so that a slip in one of those can't change both the code and its claim.
-pub spec fn moving_cartons(item: Item) -> Int { (item.count - item.staying) * item.cartons_each() }
+pub spec fn moving_cartons(item: Item) -> Int {
+  :fills(full, _) = item.article.contents() else return 0
+  ((item.count - item.staying) * full * item.fullness.percent).ceil_div(100)
+}
 
 pub spec fn moving_volume(item: Item) -> Int {
   (item.count - item.staying) * item.article.cubic_feet()

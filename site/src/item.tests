@@ -1,10 +1,12 @@
-test "contents become cartons, rounded up for each item" {
+test "contents become cartons, rounded up once for the line" {
   linens = Item { id: 1, article: :stock(:linens), count: 2 }
   expect linens.carton() == :large
   expect linens.cartons() == 6
   expect Item { ..linens, fullness: :empty }.cartons() == 0
-  expect Item { ..linens, fullness: :half }.cartons() == 4
-  expect Item { ..linens, fullness: :crammed }.cartons() == 10
+  expect Item { ..linens, fullness: :half }.cartons() == 3
+  expect Item { ..linens, fullness: :crammed }.cartons() == 9
+  expect Item { ..linens, count: 3, fullness: :half }.cartons() == 5
+  expect Item { ..linens, count: 3, fullness: :crammed }.cartons() == 14
 }
 
 test "furniture that holds nothing fills no cartons" {

@@ -1,5 +1,5 @@
 import test_tabs { css, open_tab }
-import ./steps { tap, totals }
+import ./steps { add_shelves, tap, totals }
 
 with test_tabs
 
@@ -62,4 +62,35 @@ test "all of a long line can stay, and go again" {
   expect totals(tab) == ["0 cu ft", "0 lb", "0", "None yet"]
   tab.type("Bookcase stays behind", "All go")
   expect totals(tab)[..3] == ["128 cu ft", "1,280 lb", "24"]
+}
+
+test "a line's things share their cartons" {
+  tab = open_tab("/")
+  add_shelves(tab, 10, "Half full")
+  expect totals(tab)[..3] == ["10 cu ft", "200 lb", "5"] and totals(tab)[5] == "$241 – $258"
+  expect tab.texts(css(".about small")) == ["10 cu ft · 200 lb · 5 book cartons"]
+  expect tab.texts(css(".found-here header small")) == ["10 cu ft · 200 lb · 5 cartons"]
+  tab.type("How full is Shelf of books", "Crammed")
+  expect totals(tab)[1..3] == ["600 lb", "15"] and totals(tab)[5] == "$367 – $418"
+}
+
+test "only the things that are moving fill a line's cartons" {
+  tab = open_tab("/")
+  add_shelves(tab, 10, "Half full")
+  tab.type("Shelf of books stays behind", "3 stay")
+  expect totals(tab)[1..3] == ["160 lb", "4"] and totals(tab)[5] == "$229 – $243"
+  tab.type("Shelf of books stays behind", "9 stay")
+  expect totals(tab)[2] == "1"
+}
+
+test "lines don't share cartons" {
+  tab = open_tab("/")
+  add_shelves(tab, 1, "Half full")
+  tab.click("Go to Kitchen")
+  tab.click("Show all")
+  add_shelves(tab, 1, "Half full")
+  expect totals(tab)[2] == "2"
+  tab.click("More for Shelf of books")
+  tab.click("Move to Living room")
+  expect totals(tab)[2] == "2"
 }

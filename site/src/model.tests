@@ -1,5 +1,5 @@
 // A slow, plain estimate, written from "How it estimates" in README.md. It has its own copy of each
-// figure, since the proofs take those as given, and it counts things one by one, without lines.
+// figure, since the proofs take those as given, and it counts things and cartons one by one.
 import ./catalog { Kind }
 import ./fixtures { statue }
 import ./item { Article, Fullness, Item }
@@ -32,11 +32,14 @@ pub table Sort | kind: Kind? | cubic_feet: Int | pounds: Int | apart_minutes: In
 }
 
 pub data Thing { sort: Sort, floor: Floor, fullness: Fullness, is_taken_apart: Bool, stays: Bool }
-pub type Things = List<Thing> where it.size <= 16
+
+// Things come several at a time, so that they often share a line.
+pub type Copies = Int where 1 <= it <= 6
+pub type Batches = List<(Copies, Thing)> where it.size <= 16
 
 // A home has one room on each floor.
 pub data Home {
-  things: Things,
+  batches: Batches,
   origin: Access,
   destination: Access,
   is_new_home_one_level: Bool,
@@ -47,6 +50,10 @@ pub data Home {
 
 // Each list has the figure for a good day, and then for a slow one.
 pub data Offer { team: Team, trips: Int, minutes: List<Int>, dollars: List<Int> }
+
+fn Home.things(self) -> List<Thing> {
+  @batches.flat_map(((copies, thing)) => List.filled(copies, thing))
+}
 
 // The same home as the page keeps it, where things that are alike share a line.
 pub fn Home.job(self) -> Job {
@@ -60,9 +67,8 @@ pub fn Home.job(self) -> Job {
   }
 
   for floor in Floor.all { job.add_room(:bedroom, floor) }
-  for at, thing in @things {
-    if @things[..at].any(other => is_alike(other, thing)) { continue }
-    alike = @things.filter(other => is_alike(other, thing))
+  for alike in lines(@things()) {
+    thing = alike[0]
     article: Article = if thing.sort.kind is some(kind) { :stock(kind) } else { statue(350, 90) }
     var line = Item {
       id: 0,
@@ -79,11 +85,22 @@ pub fn Home.job(self) -> Job {
   job
 }
 
+fn lines(things: [Thing]) -> List<List<Thing>> {
+  var found = List<List<Thing>>()
+  for at, thing in things {
+    if things[..at].any(other => is_alike(other, thing)) { continue }
+    found.push(things.filter(other => is_alike(other, thing)))
+  }
+
+  found
+}
+
 fn is_alike(a: Thing, b: Thing) -> Bool { Thing { ..a, stays: b.stays } == b }
 
 pub fn Home.offers(self) -> List<Offer> {
   rates = @rates else Rates {}
-  load = @things.filter(thing => not thing.stays).flat_map(pieces)
+  moving = lines(@things().filter(thing => not thing.stays))
+  load = moving.flat_map(line => pieces(line))
   var offers = List<Offer>()
   for (size, truck) in [(TruckSize.large, rates.large), (TruckSize.small, rates.small)] {
     if load.is_empty() or load.any(piece => not holds(truck, [piece])) { continue }
@@ -91,7 +108,7 @@ pub fn Home.offers(self) -> List<Offer> {
     for movers in 2..=6 {
       if load.any(piece => piece.pounds > 150 * movers) { continue }
       rate = movers * rates.mover_hourly + truck.hourly
-      days = [90, 120].map(percent => @day(movers, trips, rate, percent))
+      days = [90, 120].map(percent => @day(moving, movers, trips, rate, percent))
       offers.push(Offer {
         team: Team { truck: size, movers },
         trips,
@@ -105,28 +122,29 @@ pub fn Home.offers(self) -> List<Offer> {
 }
 
 // The minutes and the dollars, if the handling takes this percent of its usual time.
-fn Home.day(self, movers: Int, trips: Int, rate: Int, percent: Int) -> (Int, Int) {
+fn Home.day(self, moving: [List<Thing>], movers: Int, trips: Int, rate: Int, percent: Int) -> (Int, Int) {
   pace = [200, 295, 385, 460, 525][movers - 2]
   var minutes = trips * (20 + 2 * @drive_minutes) - @drive_minutes
   var dollars = (minutes * rate).ceil_div(60)
   for floor in Floor.all {
-    moving = @things.filter(thing => thing.floor == floor and not thing.stays)
-    in_room = (moving.sum(thing => @seconds(thing)) * percent).ceil_div(60 * pace)
+    here = moving.filter(line => line[0].floor == floor)
+    in_room = (here.sum(line => @seconds(line)) * percent).ceil_div(60 * pace)
     minutes += in_room
     dollars += (in_room * rate).ceil_div(60)
     if @does_crew_pack {
-      dollars += moving.sum(thing => cartons(thing) * thing.sort.packing.dollars)
+      dollars += here.sum(line => cartons(line) * line[0].sort.packing.dollars)
     }
   }
 
   (minutes, dollars)
 }
 
-fn Home.seconds(self, thing: Thing) -> Int {
-  var seconds = if thing.is_taken_apart { 60 * thing.sort.apart_minutes } else { 0 }
-  if @does_crew_pack { seconds += 60 * cartons(thing) * thing.sort.packing.minutes }
+fn Home.seconds(self, line: [Thing]) -> Int {
+  thing = line[0]
+  var seconds = if thing.is_taken_apart { 60 * line.size * thing.sort.apart_minutes } else { 0 }
+  if @does_crew_pack { seconds += 60 * cartons(line) * thing.sort.packing.minutes }
   new_floor: Floor = if @is_new_home_one_level { :ground } else { thing.floor }
-  for piece in pieces(thing) {
+  for piece in pieces(line) {
     seconds += carrying(piece, thing.floor, @origin) + carrying(piece, new_floor, @destination)
   }
 
@@ -148,23 +166,23 @@ fn carrying(piece: Bulk, floor: Floor, door: Access) -> Int {
 
 data Bulk { cubic_feet: Int, pounds: Int }
 
-fn cartons(thing: Thing) -> Int {
-  halves = match thing.fullness {
+fn cartons(line: [Thing]) -> Int {
+  halves = line.sum(thing => thing.sort.cartons * match thing.fullness {
     :empty => 0
     :half => 1
     :full => 2
     :crammed => 3
-  }
+  })
 
-  (thing.sort.cartons * halves + 1) / 2
+  (halves + 1) / 2
 }
 
-fn pieces(thing: Thing) -> List<Bulk> {
-  (sort, packing) = (thing.sort, thing.sort.packing)
+fn pieces(line: [Thing]) -> List<Bulk> {
+  (sort, packing) = (line[0].sort, line[0].sort.packing)
   var all =
-    List.filled(cartons(thing), Bulk { cubic_feet: packing.cubic_feet, pounds: packing.pounds })
+    List.filled(cartons(line), Bulk { cubic_feet: packing.cubic_feet, pounds: packing.pounds })
   if sort.cubic_feet > 0 {
-    all.push(Bulk { cubic_feet: sort.cubic_feet, pounds: sort.pounds })
+    for _ in line { all.push(Bulk { cubic_feet: sort.cubic_feet, pounds: sort.pounds }) }
   }
 
   all

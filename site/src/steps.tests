@@ -45,3 +45,8 @@ pub fn in_estimates(tab: BrowserTab, button: Str) {
   tab.click("Estimates")
   tab.click(button)
 }
+
+pub fn add_shelves(tab: BrowserTab, count: Size, fullness: Str) {
+  for _ in 0..count { tap(tab, ["Shelf of books"]) }
+  tab.type("How full is Shelf of books", fullness)
+}

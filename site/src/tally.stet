@@ -83,21 +83,27 @@ pub spec fn handling(tally: Tally) -> Int {
   work.packing + work.teardown + work.carrying + work.stairs + work.long_carry
 }
 
-// The seconds for just one of a line's items, with its cartons.
-spec fn handling_each(item: Item, conditions: Conditions) -> Int {
+// The seconds for one piece of furniture or one carton, which takes `minutes` to get ready.
+spec fn piece_handling(
+  minutes: Size,
+  cubic_feet: Size,
+  pounds: Size,
+  conditions: Conditions,
+) -> Int {
   claim result >= 0
 
-  (cartons, carton) = (item.cartons_each(), item.carton())
-  cubic_feet = item.article.cubic_feet() + cartons * carton.cubic_feet
-  pounds = item.article.pounds() + cartons * carton.pounds
-  packing_minutes = if conditions.does_crew_pack { cartons * carton.packing_minutes } else { 0 }
-  60 * (packing_minutes + item.teardown_minutes_each())
+  60 * minutes
     + cubic_feet * (2 * carrying_per_cubic_foot + conditions.stretches * stretch_per_cubic_foot)
     + pounds * (2 * carrying_per_pound + conditions.flights * flight_per_pound)
 }
 
 pub spec fn item_handling(item: Item, conditions: Conditions) -> Int {
-  (item.count - item.staying) * handling_each(item, conditions)
+  (article, carton) = (item.article, item.carton())
+  teardown = item.teardown_minutes_each()
+  packing = if conditions.does_crew_pack { carton.packing_minutes } else { 0 }
+  each_whole = piece_handling(teardown, article.cubic_feet(), article.pounds(), conditions)
+  each_carton = piece_handling(packing, carton.cubic_feet, carton.pounds, conditions)
+  (item.count - item.staying) * each_whole + moving_cartons(item) * each_carton
 }
 
 pub spec fn item_carton_dollars(item: Item, does_crew_pack: Bool) -> Int {
@@ -105,10 +111,14 @@ pub spec fn item_carton_dollars(item: Item, does_crew_pack: Bool) -> Int {
 }
 
 pub spec fn room_handling(job: Job, room: Room) -> Int {
+  claim if every item in room.items { item.staying == item.count } { result == 0 }
+
   room.items.sum(item => item_handling(item, conditions_on(job, room.floor)))
 }
 
 pub spec fn room_carton_dollars(job: Job, room: Room) -> Int {
+  claim if every item in room.items { item.staying == item.count } { result == 0 }
+
   room.items.sum(item => item_carton_dollars(item, job.does_crew_pack))
 }
 

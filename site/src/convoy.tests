@@ -1,5 +1,7 @@
 import test_tabs { css, open_tab }
-import ./steps { add_custom, tap }
+import ./catalog { Kind }
+import ./fixtures { job_with }
+import ./steps { add_custom, store_job, tap, totals }
 
 with test_tabs
 
@@ -31,4 +33,14 @@ test "a long line of trips is cut short" {
   for _ in 0..7 { tab.click("One more Canoe") }
   tab.click("Truck & crew")
   expect tab.count(css(".truck-small figure")) == 6 and tab.is_visible("and 2 more")
+}
+
+test "twelve sofas and 88 shelves of books are spread over two small trips" {
+  tab = open_tab("/")
+  store_job(tab, job_with(List.filled(12, Kind.sofa) + List.filled(88, Kind.books)))
+  tab.click("Truck & crew")
+  expect tab.texts(css(".truck-small figcaption span"))
+    == ["388 cu ft (65%)", "2,840 lb (82%)", "388 cu ft (65%)", "2,840 lb (82%)"]
+  expect tab.texts(css(".verdict h2")) == ["Small truck, 2 trips, 4 movers"]
+  expect totals(tab)[5] == "$1,969 – $2,398"
 }

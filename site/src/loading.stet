@@ -89,21 +89,45 @@ fn Trip.add(edit self, piece: Piece) {
   @pounds += piece.pounds
 }
 
-// Loads the bulkiest pieces first, each on the first trip that has room. Returns none if a piece is
-// too much for the truck even when that's empty.
+// Fills the trips in turn, or spreads the load evenly if that fits it in fewer. Returns none if a
+// piece is too much for the truck even when that's empty.
 pub fn load(pieces: [Piece], truck: Truck) -> List<Trip>? {
   claim (result is none) == (any piece in pieces { not can_hold(truck, piece) })
   claim if result is some(trips) { carries(trips, pieces, truck) }
   claim if result is some(trips) { trips.is_empty() == pieces.is_empty() }
   claim if result is some(trips) { has_no_spare_trip(trips, truck) }
 
+  // A load is only rearranged to save a trip.
+  claim if result is some(trips) and fill_in_turn(bulkiest_first(pieces), truck) returns filled {
+    trips == filled or trips.size < filled.size
+  }
+
   if pieces.any(piece => not can_hold(truck, piece)) { return none }
 
+  queue = bulkiest_first(pieces)
+  first = fill_in_turn(queue, truck)
+  fewest = trips_called_for(queue, truck)
+  if first.size <= fewest { return first }
+  even = spread(queue, truck, fewest) else return first
+  proof fewest_trips_are_all_needed(even, truck)
+  even
+}
+
+fn bulkiest_first(pieces: [Piece]) -> List<Piece> {
+  pieces.sorted_by(piece => (-piece.cubic_feet, -piece.pounds))
+}
+
+// Puts each piece on the first trip that has room.
+fn fill_in_turn(queue: [Piece], truck: Truck) -> List<Trip> {
+  proved require every piece in queue { can_hold(truck, piece) }
+  claim carries(result, queue, truck) and has_no_spare_trip(result, truck)
+  claim result.is_empty() == queue.is_empty()
+
   var trips = List<Trip>()
-  queue = pieces.sorted_by(piece => (-piece.cubic_feet, -piece.pounds))
   for at, piece in queue {
     invariant carries(trips, queue[..at], truck)
     invariant has_no_spare_trip(trips, truck)
+    invariant trips.is_empty() == (at == 0)
 
     place(edit trips, piece, truck)
   }
@@ -129,19 +153,100 @@ fn place(edit trips: List<Trip>, piece: Piece, truck: Truck) {
   }
 }
 
+// The fewest trips that could take the pieces' total volume and weight.
+fn trips_called_for(pieces: [Piece], truck: Truck) -> Size {
+  spec volume = pieces.sum(piece => piece.cubic_feet)
+  spec weight = pieces.sum(piece => piece.pounds)
+  claim could_take(result, truck, volume, weight)
+  claim not could_take(result - 1, truck, volume, weight)
+
+  by_volume = pieces.sum(piece => piece.cubic_feet).ceil_div(truck.cubic_feet)
+  by_weight = pieces.sum(piece => piece.pounds).ceil_div(truck.pounds)
+  max(by_volume, by_weight)
+}
+
+spec fn could_take(trip_count: Int, truck: Truck, volume: Int, weight: Int) -> Bool {
+  volume <= trip_count * truck.cubic_feet and weight <= trip_count * truck.pounds
+}
+
+// Puts each piece on the trip that would then be least full. Returns none if one doesn't fit there,
+// since it would overfill each of the others too.
+fn spread(queue: [Piece], truck: Truck, trip_count: Size) -> List<Trip>? {
+  claim if result is some(trips) { trips.size == trip_count and holds_just(trips, queue, truck) }
+  claim if trip_count == 0 and not queue.is_empty() { result is none }
+
+  var trips = List.filled(trip_count, Trip { truck })
+  for at, piece in queue {
+    invariant trips.size == trip_count and holds_just(trips, queue[..at], truck)
+
+    edit emptiest = try trips.min_by(trip => trip.fullness_with(piece))
+    if not emptiest.has_room_for(piece) { return none }
+    emptiest.add(piece)
+  }
+
+  trips
+}
+
+// The greater of its shares of the truck's volume and payload. That's multiplied by both limits, so
+// that nothing is rounded.
+fn Trip.fullness_with(self, piece: Piece) -> Int {
+  max(
+    (@cubic_feet + piece.cubic_feet) * @truck.pounds,
+    (@pounds + piece.pounds) * @truck.cubic_feet,
+  )
+}
+
+// If a trip were empty, or two would fit together, then one trip fewer could take it all.
+proof fn fewest_trips_are_all_needed(trips: [Trip], truck: Truck) {
+  require every trip in trips { trip.truck == truck }
+  require not could_take(
+    trips.size - 1,
+    truck,
+    trips.sum(trip => trip.cubic_feet),
+    trips.sum(trip => trip.pounds),
+  )
+  claim every trip in trips { not trip.pieces.is_empty() }
+  claim has_no_spare_trip(trips, truck)
+
+  prove every at in 0..trips.size { not trips[at].pieces.is_empty() } by {
+    totals_are_within_limits(trips.without(at), truck)
+  }
+
+  prove every later in 0..trips.size {
+    every earlier in 0..later {
+      trips[earlier].cubic_feet + trips[later].cubic_feet > truck.cubic_feet
+        or trips[earlier].pounds + trips[later].pounds > truck.pounds
+    }
+  } by {
+    totals_are_within_limits(trips.without(later).without(earlier), truck)
+  }
+}
+
+proof fn totals_are_within_limits(trips: [Trip], truck: Truck) {
+  require every trip in trips { trip.truck == truck }
+  claim trips.sum(trip => trip.cubic_feet) <= trips.size * truck.cubic_feet
+  claim trips.sum(trip => trip.pounds) <= trips.size * truck.pounds
+
+  sum_bounds(trips, trip => trip.cubic_feet, 0, truck.cubic_feet)
+  sum_bounds(trips, trip => trip.pounds, 0, truck.pounds)
+}
+
 // Whether the trips take each piece exactly once, and none is empty or over this truck's limits.
 pub spec fn carries(trips: [Trip], pieces: [Piece], truck: Truck) -> Bool {
-  is_within_limits = every trip in trips {
-    trip.truck == truck
-      and not trip.pieces.is_empty()
+  holds_just(trips, pieces, truck) and every trip in trips {
+    not trip.pieces.is_empty()
       and trip.pieces.sum(piece => piece.cubic_feet) <= truck.cubic_feet
       and trip.pieces.sum(piece => piece.pounds) <= truck.pounds
   }
+}
 
+// Whether they're all trips of this truck, and have these pieces between them and no others.
+spec fn holds_just(trips: [Trip], pieces: [Piece], truck: Truck) -> Bool {
+  is_one_truck = every trip in trips { trip.truck == truck }
   has_whole_load = trips.sum(trip => trip.cubic_feet) == pieces.sum(piece => piece.cubic_feet)
     and trips.sum(trip => trip.pounds) == pieces.sum(piece => piece.pounds)
 
-  is_within_limits and has_whole_load and every piece: Piece {
+  is_one_truck and has_whole_load and every piece: Piece {
     times_loaded(trips, piece) == pieces.count(other => other == piece)
   }
 }

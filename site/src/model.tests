@@ -104,7 +104,7 @@ pub fn Home.offers(self) -> List<Offer> {
   var offers = List<Offer>()
   for (size, truck) in [(TruckSize.large, rates.large), (TruckSize.small, rates.small)] {
     if load.is_empty() or load.any(piece => not holds(truck, [piece])) { continue }
-    trips = count_trips(load, truck)
+    trips = truckloads(load, truck).size
     for movers in 2..=6 {
       if load.any(piece => piece.pounds > 150 * movers) { continue }
       rate = movers * rates.mover_hourly + truck.hourly
@@ -164,7 +164,7 @@ fn carrying(piece: Bulk, floor: Floor, door: Access) -> Int {
   seconds
 }
 
-data Bulk { cubic_feet: Int, pounds: Int }
+pub data Bulk { cubic_feet: Int, pounds: Int }
 
 fn cartons(line: [Thing]) -> Int {
   halves = line.sum(thing => thing.sort.cartons * match thing.fullness {
@@ -193,13 +193,49 @@ fn holds(truck: Truck, load: [Bulk]) -> Bool {
     and load.sum(piece => piece.pounds) <= truck.pounds
 }
 
-// Fills one truck at a time, from the bulkiest piece down, and leaves the rest on the curb.
-fn count_trips(load: [Bulk], truck: Truck) -> Int {
-  if load.is_empty() { return 0 }
+pub fn truckloads(load: [Bulk], truck: Truck) -> List<List<Bulk>> {
+  queue = load.sorted_by(piece => (piece.cubic_feet, piece.pounds)).reversed()
+  var fewest = 0
+  while load.sum(piece => piece.cubic_feet) > fewest * truck.cubic_feet { fewest += 1 }
+  while load.sum(piece => piece.pounds) > fewest * truck.pounds { fewest += 1 }
+
+  first = one_at_a_time(queue, truck)
+  if first.size == fewest { return first }
+  second = side_by_side(queue, truck, fewest)
+  if second.all(aboard => holds(truck, aboard)) { second } else { first }
+}
+
+// Fills one truck, and leaves the rest on the curb for the next.
+fn one_at_a_time(queue: [Bulk], truck: Truck) -> List<List<Bulk>> {
+  if queue.is_empty() { return [] }
   var aboard = List<Bulk>(), on_curb = List<Bulk>()
-  for piece in load.sorted_by(piece => (piece.cubic_feet, piece.pounds)).reversed() {
+  for piece in queue {
     if holds(truck, aboard + [piece]) { aboard.push(piece) } else { on_curb.push(piece) }
   }
 
-  1 + count_trips(on_curb, truck)
+  [aboard] + one_at_a_time(on_curb, truck)
+}
+
+// Keeps the trucks as even as it can, even if that overloads them.
+fn side_by_side(queue: [Bulk], truck: Truck, count: Int) -> List<List<Bulk>> {
+  var loads = List.filled(count, List<Bulk>())
+  for piece in queue {
+    shares = loads.map(aboard => share(truck, aboard + [piece]))
+    var least = 0
+    for at in 1..count {
+      if shares[at] < shares[least] { least = at }
+    }
+
+    loads[least].push(piece)
+  }
+
+  loads
+}
+
+// With figures this small, two floats compare just as the fractions do.
+fn share(truck: Truck, load: [Bulk]) -> F64 {
+  max(
+    F64(load.sum(piece => piece.cubic_feet)) / F64(truck.cubic_feet),
+    F64(load.sum(piece => piece.pounds)) / F64(truck.pounds),
+  )
 }

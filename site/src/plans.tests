@@ -103,3 +103,24 @@ test "each thing in the catalog can be quoted, and just these need more than two
     (:safe, 4),
   ]
 }
+
+fn volumes(job: Job, size: TruckSize) -> List<Int> {
+  plan = compared(job).plans.first_where(plan => plan.team.truck == size) else return []
+  plan.trips.map(trip => Int(trip.cubic_feet))
+}
+
+test "a load isn't spread unless that saves a trip" {
+  expect volumes(job_with(List.filled(13, :sofa)), :small) == [600, 50]
+  var job = job_with([])
+  for _ in 0..3 { job.rooms[0].add(statue(400, 300)) }
+  expect volumes(job, :small) == [400, 400, 400]
+
+  dollars = compared(sample.home(Rates {})).quoted.price.dollars
+  expect dollars.low == 2265 and dollars.high == 2744
+}
+
+test "the large truck's load is spread too" {
+  // The sofas alone would fill one trip, and the books are 40 lb too heavy for another.
+  job = job_with(List.filled(32, Kind.sofa) + List.filled(251, Kind.books))
+  expect volumes(job, :large) == [1052, 1050]
+}

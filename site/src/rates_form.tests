@@ -1,4 +1,4 @@
-import test_tabs { css, open_tab }
+import test_tabs { BrowserTab, css, open_tab }
 import ./steps { in_estimates, set_hourly, tap, totals }
 
 with test_tabs
@@ -69,19 +69,58 @@ test "each figure reaches its own truck, and a filed estimate keeps its trucks" 
   expect tab.texts(css(".crew:first-child .cost b")) == ["$482 – $533", "$242 – $276"]
 }
 
-test "undoing the rates on an old estimate gives new ones today's rates back" {
+// Ada's estimate is at $55 a mover, and new ones are at $70.
+fn open_old_estimate() -> BrowserTab {
   tab = open_tab("/")
   tab.type("Customer", "Ada")
   in_estimates(tab, "New estimate")
   set_hourly(tab, 70)
   in_estimates(tab, "Open Ada")
+  tab
+}
+
+fn company_and_rate(tab: BrowserTab) -> List<Text> {
+  tab.click("Rates")
+  shown = ["Company", "Each mover, $ an hour"].map(field => tab.value(field))
+  tab.click("Cancel")
+  shown
+}
+
+test "saving an old estimate's rates untouched changes nothing" {
+  tab = open_old_estimate()
+  before = tab.stored(:unsent, "estimates")
+  tab.click("Rates")
+  tab.click("Save")
+  expect tab.is_disabled("Undo") and tab.stored(:unsent, "estimates") == before
+}
+
+test "a company that's saved on an old estimate reaches new ones, without its old rate" {
+  tab = open_old_estimate()
+  tab.click("Rates")
+  tab.type("Company", "Acme")
+  tab.click("Save")
+  expect company_and_rate(tab) == ["Acme", "55"]
+  in_estimates(tab, "New estimate")
+  expect company_and_rate(tab) == ["Acme", "70"]
+}
+
+test "a rate that's changed on an old estimate reaches new ones too" {
+  tab = open_old_estimate()
+  set_hourly(tab, 60)
+  expect company_and_rate(tab) == ["", "60"]
+  in_estimates(tab, "New estimate")
+  expect company_and_rate(tab) == ["", "60"]
+}
+
+test "undoing the rates on an old estimate gives new ones today's rates back" {
+  tab = open_old_estimate()
 
   // Ada's own rate is $55, so saving that changes only the rate for new estimates.
   set_hourly(tab, each(60, 55))
   tab.click("Undo")
+  expect company_and_rate(tab) == ["", "55"]
   in_estimates(tab, "New estimate")
-  tab.click("Rates")
-  expect tab.value("Each mover, $ an hour") == "70"
+  expect company_and_rate(tab) == ["", "70"]
 }
 
 test "a form that was left open doesn't take back a payload that another tab has lowered" {

@@ -122,7 +122,14 @@ pub fn Home.offers(self) -> List<Offer> {
 }
 
 // The minutes and the dollars, if the handling takes this percent of its usual time.
-fn Home.day(self, moving: [List<Thing>], movers: Int, trips: Int, rate: Int, percent: Int) -> (Int, Int) {
+fn Home.day(
+  self,
+  moving: [List<Thing>],
+  movers: Int,
+  trips: Int,
+  rate: Int,
+  percent: Int,
+) -> (Int, Int) {
   pace = [200, 295, 385, 460, 525][movers - 2]
   var minutes = trips * (20 + 2 * @drive_minutes) - @drive_minutes
   var dollars = (minutes * rate).ceil_div(60)
@@ -167,12 +174,14 @@ fn carrying(piece: Bulk, floor: Floor, door: Access) -> Int {
 pub data Bulk { cubic_feet: Int, pounds: Int }
 
 fn cartons(line: [Thing]) -> Int {
-  halves = line.sum(thing => thing.sort.cartons * match thing.fullness {
-    :empty => 0
-    :half => 1
-    :full => 2
-    :crammed => 3
-  })
+  halves = line.sum(
+    thing => thing.sort.cartons * match thing.fullness {
+      :empty => 0
+      :half => 1
+      :full => 2
+      :crammed => 3
+    }
+  )
 
   (halves + 1) / 2
 }
@@ -182,7 +191,9 @@ fn pieces(line: [Thing]) -> List<Bulk> {
   var all =
     List.filled(cartons(line), Bulk { cubic_feet: packing.cubic_feet, pounds: packing.pounds })
   if sort.cubic_feet > 0 {
-    for _ in line { all.push(Bulk { cubic_feet: sort.cubic_feet, pounds: sort.pounds }) }
+    for _ in line {
+      all.push(Bulk { cubic_feet: sort.cubic_feet, pounds: sort.pounds })
+    }
   }
 
   all

@@ -1,6 +1,7 @@
 // A mover's estimates: the one that's open, and the earlier ones.
 import json { Json }
 import ./job { Job }
+import ./merging
 import ./rates { Rates }
 
 pub data Binder {
@@ -38,6 +39,33 @@ pub fn Binder.reopen(edit self, job: Job) {
 
 // All that the mover can change while one estimate is open, and so all that Undo puts back.
 pub data Version { job: Job, usual_rates: Rates }
+
+// Saves the form for rates, which opened with `shown` and now holds `typed`.
+pub fn Version.save_rates(edit self, shown: Rates, typed: Rates) {
+  claim took_just_changes(old @job.rates, @job.rates, shown, typed)
+  claim took_just_changes(old @usual_rates, @usual_rates, shown, typed)
+
+  @job.rates = merging.all_rates(shown, typed, @job.rates)
+  @usual_rates = @job.rates
+}
+
+// Whether each field that the mover changed has what they typed, and each other one is as it was.
+spec fn took_just_changes(before: Rates, after: Rates, shown: Rates, typed: Rates) -> Bool {
+  after.company == (if typed.company == shown.company { before.company } else { typed.company })
+    and every at, figure in figures(typed) {
+      figures(after)[at]
+        == (if figure == figures(shown)[at] { figures(before)[at] } else { figure })
+    }
+}
+
+spec fn figures(rates: Rates) -> List<Int> {
+  (large, small) = (rates.large, rates.small)
+  [
+    rates.mover_hourly,
+    large.cubic_feet, large.pounds, large.fee, large.hourly,
+    small.cubic_feet, small.pounds, small.fee, small.hourly,
+  ]
+}
 
 pub fn Binder.version(self) -> Version { Version { job: @open, usual_rates: @rates } }
 

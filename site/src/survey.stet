@@ -4,7 +4,6 @@ import extra/undo { History }
 import ./binder { Binder, Version }
 import ./item { Item }
 import ./job { Job }
-import ./merging
 import ./plans
 import ./rates { Rates }
 import ./room { Floor, Room, RoomKind }
@@ -88,12 +87,7 @@ pub fn add_room(kind: RoomKind, floor: Floor) {
   if @job.rooms.last() is some(added) { @room_id = added.id }
 }
 
-pub fn set_rates(shown: Rates, typed: Rates) {
-  take_step(it => {
-    it.job.rates = merging.all_rates(shown, typed, it.job.rates)
-    it.usual_rates = it.job.rates
-  })
-}
+pub fn set_rates(shown: Rates, typed: Rates) { take_step(it => it.save_rates(shown, typed)) }
 
 pub fn undo_step() {
   var version = @saved.value.version()

@@ -107,6 +107,15 @@ test "Undo puts back all that a step changed, and Redo does it again" (
   expect stored(tab) == after
 }
 
+test "no step changes a rate for new estimates, unless the mover changed that field" (step: Edit) {
+  set_time_limit(180s)
+  tab = open_binder(55, 56, 57)
+  begin(tab, step)
+  finish(tab, step)
+  mover_hourly = if step is :set_rate(typed) and typed != 55 { typed } else { 57 }
+  expect stored(tab).rates == Rates { mover_hourly }
+}
+
 // A tab hears of another's save only some time after it, and may act in between.
 fn save_elsewhere(tab: BrowserTab, is_heard: Bool, make_change: fn(edit Binder)) {
   var newest = stored(tab)

@@ -7,7 +7,7 @@ import ./rates { Rates }
 pub data Binder {
   open: Job,
   filed: List<Job> = [],
-  // A new estimate starts with these, which are the ones that were saved last.
+  // A new estimate starts with these. Each field is as the mover last changed it, in any estimate.
   rates: Rates = Rates {},
   // Goes up whenever another job is opened, so that a tab can tell if it's still on the same one.
   opening: Int = 0,
@@ -46,7 +46,7 @@ pub fn Version.save_rates(edit self, shown: Rates, typed: Rates) {
   claim took_just_changes(old @usual_rates, @usual_rates, shown, typed)
 
   @job.rates = merging.all_rates(shown, typed, @job.rates)
-  @usual_rates = @job.rates
+  @usual_rates = merging.all_rates(shown, typed, @usual_rates)
 }
 
 // Whether each field that the mover changed has what they typed, and each other one is as it was.

@@ -16,7 +16,10 @@ pub view RatesForm(on.close) {
     <form on.submit={save()}>
       <hgroup>
         <h2>"Rates and trucks"</h2>
-        <p>"These are for this estimate and new ones. Earlier estimates keep theirs."</p>
+        <p>
+          "These are this estimate's rates. Only the fields that you change also reach new "
+          "estimates. Your other estimates keep theirs."
+        </p>
       </hgroup>
       <div class="pairs">
         <label>"Company" <input maxlength="80" value={edit @draft.company}/></label>

@@ -97,6 +97,7 @@ test "saving an old estimate's rates untouched changes nothing" {
 test "a company that's saved on an old estimate reaches new ones, without its old rate" {
   tab = open_old_estimate()
   tab.click("Rates")
+  expect tab.has_text(css("dialog"), "Only the fields that you change also reach new estimates.")
   tab.type("Company", "Acme")
   tab.click("Save")
   expect company_and_rate(tab) == ["Acme", "55"]
@@ -114,9 +115,7 @@ test "a rate that's changed on an old estimate reaches new ones too" {
 
 test "undoing the rates on an old estimate gives new ones today's rates back" {
   tab = open_old_estimate()
-
-  // Ada's own rate is $55, so saving that changes only the rate for new estimates.
-  set_hourly(tab, each(60, 55))
+  set_hourly(tab, 60)
   tab.click("Undo")
   expect company_and_rate(tab) == ["", "55"]
   in_estimates(tab, "New estimate")

@@ -181,3 +181,50 @@ test "Undo keeps another tab's work, whenever that's heard of" (
   while not tab.is_disabled("Undo") { tab.click("Undo") }
   expect stored(tab).open.drive_minutes == 90
 }
+
+// Saves the steps that are taken in a copy of this tab, which doesn't hear of them.
+fn act_unheard(tab: BrowserTab, take_steps: fn(BrowserTab)) {
+  other = open_tab("/", browser: "other")
+  other.store(:unsent, "estimates", tab.stored(:unsent, "estimates"))
+  take_steps(other)
+  tab.store(:unsent, "estimates", other.stored(:unsent, "estimates"), is_heard: false)
+}
+
+fn perform(tab: BrowserTab, step: Edit) {
+  begin(tab, step)
+  finish(tab, step)
+}
+
+test "a step for a sofa that has gone doesn't reach the piano that came after it" {
+  step = each(Edit.leave_sofa, :move_sofa, :remove_sofa)
+  tab = open_binder(55, 55, 55)
+  begin(tab, step)
+  act_unheard(tab, other => {
+    other.click("One fewer Sofa")
+    tap(other, ["Upright piano"])
+  })
+
+  theirs = stored(tab)
+  finish(tab, step)
+  expect stored(tab) == theirs and not tab.is_checked("Upright piano stays behind")
+}
+
+test "a step for a room that has gone doesn't reach the garage that came after it" {
+  step = each(Edit.remove_room, :move_sofa, :rename_room, :add_custom)
+  tab = open_binder(55, 55, 55)
+  tab.click("Go to Bedroom")
+  perform(tab, :remove_room)
+  tab.reload()
+  if step != :move_sofa { tab.click("Go to Kitchen") }
+  begin(tab, step)
+  act_unheard(tab, other => {
+    other.click("Go to Kitchen")
+    perform(other, :remove_room)
+    perform(other, :add_room)
+  })
+
+  theirs = stored(tab)
+  finish(tab, step)
+  expect stored(tab) == theirs and tab.texts(css(".sign b")) == ["Living room", "Garage"]
+  expect not tab.is_visible("Kitchen was removed. Undo brings it back.")
+}

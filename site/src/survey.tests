@@ -228,3 +228,58 @@ test "a step for a room that has gone doesn't reach the garage that came after i
   expect stored(tab) == theirs and tab.texts(css(".sign b")) == ["Living room", "Garage"]
   expect not tab.is_visible("Kitchen was removed. Undo brings it back.")
 }
+
+// The steps that make lines and rooms come and go.
+type Churn = add_line | remove_line | move_line | add_room | remove_room | undo | redo | reload
+type Churns = List<Churn> where it.size <= 12
+
+// Does nothing if the page doesn't offer the step.
+fn churn(tab: BrowserTab, step: Churn) {
+  (rooms, lines) = (tab.count(css(".sign")), tab.count(css(".about")))
+  match step {
+    :add_line => if tab.texts(css(".tile:not(.found) > span")).first() is some(name) {
+      tap(tab, [name])
+    }
+    :remove_line => if lines > 0 {
+      tab.click(css(".found-here li:first-child .stepper > :first-child"))
+    }
+    :move_line => if lines > 0 and rooms > 1 {
+      tab.click(css(".found-here li:first-child button.more"))
+      tab.click(tab.texts(role(:menuitem))[0])
+    }
+    :add_room => {
+      tab.click("Add a room")
+      tab.click(css("dialog button", text: "Garage"))
+    }
+    :remove_room => if rooms > 0 { perform(tab, :remove_room) }
+    :undo => if tab.is_enabled("Undo") { tab.click("Undo") }
+    :redo => if tab.is_enabled("Redo") { tab.click("Redo") }
+    :reload => tab.reload()
+  }
+}
+
+// How a step would name each room, and each line in it.
+fn ids(home: Job) -> List<(Int, Int?)> {
+  var found = List<(Int, Int?)>()
+  for one in home.rooms {
+    found.push((one.id, none))
+    for line in one.items { found.push((one.id, line.id)) }
+  }
+
+  found
+}
+
+test "no new line or room has an id that a tab could know for another" (session: Churns) {
+  set_time_limit(180s)
+  tab = open_binder(55, 55, 55)
+  var known = ids(stored(tab).open)
+  for step in session {
+    before = ids(stored(tab).open)
+    churn(tab, step)
+    for id in ids(stored(tab).open) {
+      if before.has(id) { continue }
+      expect known.has(id) == (step is :undo | :redo)
+      known.push(id)
+    }
+  }
+}

@@ -1,8 +1,9 @@
 // A mover's estimates: the one that's open, and the earlier ones.
 import json { Json }
-import ./job { Job }
+import ./job { Job, frees_no_id }
 import ./merging
 import ./rates { Rates }
+import ./room { Room }
 
 pub data Binder {
   open: Job,
@@ -73,10 +74,12 @@ pub fn Binder.version(self) -> Version { Version { job: @open, usual_rates: @rat
 pub fn Binder.revise(edit self, opening: Int, make_change: fn(edit Version)) {
   claim @filed == old @filed and @opening == old @opening
   claim if opening != old @opening { identical(self, old self) }
+  claim if opening == old @opening { frees_no_id(old @open, @open) }
 
   if opening != @opening { return }
   var version = @version()
   make_change(edit version)
+  version.job.retire_ids(@open)
   @open = version.job
   @rates = version.usual_rates
 }
@@ -105,5 +108,11 @@ pub fn is_blank(job: Job) -> Bool {
       and every room in job.rooms { room.items.is_empty() }
   }
 
-  job == Job(job.rates)
+  unnumbered(job) == unnumbered(Job(job.rates))
+}
+
+// A thing that was added and taken out again leaves a trace only in the ids.
+fn unnumbered(job: Job) -> Job {
+  rooms = job.rooms.map(room => Room { ..room, id: 0, retired_line_id: 0 })
+  Job { ..job, rooms, retired_room_id: 0 }
 }

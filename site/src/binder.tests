@@ -1,4 +1,5 @@
 import json
+import ./room_color { room_color }
 
 // One value that couldn't be read would take all the mover's estimates with it.
 test "any binder reads back as it was saved" (binder: Binder) {
@@ -9,4 +10,37 @@ test "a binder that was saved before openings were counted still reads" {
   text = `{"open":{"customer":"Bob"},"filed":[{"customer":"Ada"}]}`
   expect json.try_decode<Binder>(text)
     == some(Binder { open: Job { customer: "Bob" }, filed: [Job { customer: "Ada" }] })
+}
+
+test "a binder that was saved before ids were retired reads, and doesn't give them out again" {
+  text = `{"open":{"rooms":[{"id":7,"name":"Den","kind":"living","floor":"ground",`
+    + `"items":[{"id":4,"article":{"stock":"sofa"}}]}]}}`
+  var binder = json.try_decode<Binder>(text) else panic("it should read")
+  binder.revise(0, it => it.job.rooms[0].remove_one(4))
+  binder.revise(0, it => it.job.rooms[0].add(:stock(:rug)))
+  expect binder.open.rooms[0].items.map(line => line.id) == [5]
+  binder.revise(0, it => it.job.rooms.clear())
+  binder.revise(0, it => it.job.add_room(:garage, :ground))
+  expect binder.open.rooms[0].id > 7
+}
+
+test "an estimate is blank again once its steps have been taken back" {
+  var binder = Binder { open: Job(Rates {}) }
+  binder.revise(0, it => it.job.rooms[0].add(:stock(:sofa)))
+  expect not is_blank(binder.open)
+  binder.revise(0, it => it.job.rooms[0].remove_one(1))
+  expect is_blank(binder.open)
+  binder.revise(0, it => it.job.rooms.truncate(2))
+  expect not is_blank(binder.open)
+  binder.revise(0, it => it.job.add_room(:bedroom, :ground))
+  expect is_blank(binder.open)
+}
+
+test "rooms that have come and gone don't use up the colors" {
+  var binder = Binder { open: Job(Rates {}) }
+  for _ in 0..12 {
+    binder.revise(0, it => it.job.add_room(:garage, :ground))
+    expect room_color(binder.open.rooms[3].id) == room_color(4)
+    binder.revise(0, it => it.job.rooms.truncate(3))
+  }
 }

@@ -3,6 +3,7 @@ import json { Json }
 import ./item { Article, Item }
 import ./rates { Rates, TruckSize }
 import ./room { Floor, Room, RoomKind, found, left_behind }
+import ./room_color { color_count }
 
 pub const max_flights = 20
 pub const max_carry_feet = 500
@@ -38,6 +39,8 @@ pub data Job {
   rates: Rates = Rates {},
   // The team that the mover picked in place of the recommended one.
   preferred: Team? = none,
+  // A room that has gone had this id, so each new one gets a higher one.
+  retired_room_id: Int = 0,
 }
 
 pub Job is Json
@@ -55,10 +58,36 @@ pub fn Job.access(self, end: End) -> edit Access {
 
 pub fn Job.room(self, id: Int) -> read Room? { @rooms.first_where(room => room.id == id) }
 
+// This counts the rooms that have gone.
+pub fn Job.highest_room_id(self) -> Int {
+  claim result >= @retired_room_id and every room in @rooms { room.id <= result }
+
+  max(@rooms.map(room => room.id).max() else 0, @retired_room_id)
+}
+
+// Whether the ids that `later` would give to a new room or line are above all those of `earlier`.
+pub spec fn frees_no_id(earlier: Job, later: Job) -> Bool {
+  later.highest_room_id() >= earlier.highest_room_id() and every room in later.rooms {
+    if earlier.room(room.id) is some(was) { room.highest_line_id() >= was.highest_line_id() }
+  }
+}
+
+// Another tab may still show what has gone since `earlier`, so those ids mustn't be used again.
+pub fn Job.retire_ids(edit self, earlier: Job) {
+  claim frees_no_id(earlier, self)
+
+  if @highest_room_id() < earlier.highest_room_id() { @retired_room_id = earlier.highest_room_id() }
+  for edit room in @rooms {
+    highest = earlier.room(room.id)?.highest_line_id() else continue
+    if room.highest_line_id() < highest { room.retired_line_id = highest }
+  }
+}
+
 // Returns the new room's id. A second bedroom is named "Bedroom 2".
 pub fn Job.add_room(edit self, kind: RoomKind, floor: Floor) -> ignorable Int {
   // The quote finds each room by its id.
   claim every room in old @rooms { room.id != result }
+  claim result > old @highest_room_id()
   claim @rooms.last() is some(added)
     and @rooms == old @rooms + [Room { id: result, name: added.name, kind, floor }]
 
@@ -68,7 +97,12 @@ pub fn Job.add_room(edit self, kind: RoomKind, floor: Floor) -> ignorable Int {
     name = "{kind.label} {number}"
   }
 
-  id = (@rooms.map(room => room.id).max() else 0) + 1
+  // A room's color comes from its id, so retired ids are skipped by whole rounds of the colors.
+  var id = (@rooms.map(room => room.id).max() else 0) + 1
+  if id <= @retired_room_id {
+    id += ((@retired_room_id - id) / color_count + 1) * color_count
+  }
+
   @rooms.push(Room { id, name, kind, floor })
   id
 }

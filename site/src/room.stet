@@ -23,7 +23,15 @@ pub table RoomKind | label: Str {
   storage          | "Storage"
 }
 
-pub data Room { key id: Int, name: Text, kind: RoomKind, floor: Floor, items: List<Item> = [] }
+pub data Room {
+  key id: Int,
+  name: Text,
+  kind: RoomKind,
+  floor: Floor,
+  items: List<Item> = [],
+  // A line that has gone had this id, so each new one gets a higher one.
+  retired_line_id: Int = 0,
+}
 
 pub Room is Json
 
@@ -57,8 +65,11 @@ pub fn Room.add(edit self, article: Article) {
   }
 
   claim if has_distinct_ids(old @items) { has_distinct_ids(@items) }
+  claim every line in @items {
+    line.id > old @highest_line_id() or any other in old @items { other.id == line.id }
+  }
 
-  fresh = Item(@next_item_id(), article)
+  fresh = Item(@highest_line_id() + 1, article)
   if @items.find_where(item => is_alike(item, fresh) and item.count < max_count) is some(at) {
     @items[at].count += 1
   } else {
@@ -70,14 +81,20 @@ fn is_alike(a: Item, b: Item) -> Bool {
   a.article == b.article and a.fullness == b.fullness and a.is_taken_apart == b.is_taken_apart
 }
 
-fn Room.next_item_id(self) -> Int { (@items.map(item => item.id).max() else 0) + 1 }
+// This counts the lines that have gone.
+pub fn Room.highest_line_id(self) -> Int {
+  claim result >= @retired_line_id and every line in @items { line.id <= result }
+
+  max(@items.map(item => item.id).max() else 0, @retired_line_id)
+}
 
 // Adds a line that came from another room, just as it was.
 pub fn Room.adopt(edit self, take item: Item) {
   claim @items.last() is some(added) and @items == old @items + [Item { ..old item, id: added.id }]
   claim if has_distinct_ids(old @items) { has_distinct_ids(@items) }
+  claim @items.last() is some(added) and added.id > old @highest_line_id()
 
-  id = @next_item_id()
+  id = @highest_line_id() + 1
   @items.push(Item { ..item, id })
 }
 

@@ -3,5 +3,7 @@ const colors: List<Literal> = [
   "#c7bb45",
 ]
 
+pub const color_count = colors.size
+
 // A room has the same color in the house, on the trucks and in the quote.
 pub fn room_color(room_id: Int) -> Literal { colors[(room_id - 1).floor_mod(colors.size)] }

@@ -47,9 +47,11 @@ pub view EditRoom(room: Room, on.close) {
   }
 
   fn remove(id: Int) {
-    toasts.show("{room.name} was removed. Undo brings it back.")
     on.close()
     survey.change(job => job.rooms.retain(other => other.id != id))
+
+    // If another tab saved first, this may have removed nothing, and can't be undone.
+    if survey.can_undo { toasts.show("{room.name} was removed. Undo brings it back.") }
   }
 
   <dialog.AlertDialog aria-label="This room" on.close={on.close()}>

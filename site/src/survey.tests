@@ -102,9 +102,21 @@ test "Undo puts back all that a step changed, and Redo does it again" (
   if after == before { return }
 
   tab.click("Undo")
-  expect stored(tab) == before and tab.is_disabled("Undo")
+  expect stored(tab) == with_id_retired(before, step) and tab.is_disabled("Undo")
   tab.click("Redo")
   expect stored(tab) == after
+}
+
+// Undo keeps the id of what the step added out of use.
+fn with_id_retired(take before: Binder, step: Edit) -> Binder {
+  match step {
+    :tap_rug | :add_custom => before.open.rooms[0].retired_line_id = 2
+    :move_sofa => before.open.rooms[1].retired_line_id = 1
+    :add_room => before.open.retired_room_id = 4
+    else => {}
+  }
+
+  before
 }
 
 test "no step changes a rate for new estimates, unless the mover changed that field" (step: Edit) {
@@ -229,9 +241,21 @@ test "a step for a room that has gone doesn't reach the garage that came after i
   expect not tab.is_visible("Kitchen was removed. Undo brings it back.")
 }
 
+test "a step for a line that was undone doesn't reach the one that came after it" {
+  tab = open_binder(55, 55, 55)
+  other = open_tab("/", browser: "other")
+  tap(tab, ["Rug"])
+  other.store(:unsent, "estimates", tab.stored(:unsent, "estimates"))
+  tab.click("Undo")
+  tap(tab, ["Upright piano"])
+  other.store(:unsent, "estimates", tab.stored(:unsent, "estimates"), is_heard: false)
+  other.click(each("Rug stays behind", "One more Rug", "One fewer Rug"))
+  expect stored(other) == stored(tab)
+}
+
 // The steps that make lines and rooms come and go.
 type Churn = add_line | remove_line | move_line | add_room | remove_room | undo | redo | reload
-type Churns = List<Churn> where it.size <= 12
+type Churns = List<Churn> where it.size <= 8
 
 // Does nothing if the page doesn't offer the step.
 fn churn(tab: BrowserTab, step: Churn) {

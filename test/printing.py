@@ -55,6 +55,10 @@ def share(pixels, low, high):
     return sum(low <= pixel <= high for pixel in pixels) / len(pixels)
 
 
+for screen in ["Rooms", "Stairs & route", "Truck & crew", "Quote", "Rates", "Estimates"]:
+    in_dark, in_light = (photograph(screen, "paper", is_dark) for is_dark in (True, False))
+    assert in_dark == in_light, f"{screen} should print the same in either mode"
+
 paper = photograph("Quote", "paper", is_dark=True)
 assert share(paper, 255, 255) > 0.75, "the quote should print on white"
 assert share(paper, 0, 80) > 0.005, "the quote should print in dark ink"

@@ -14,6 +14,10 @@
   --pop: pop 220ms ease-out;
 }
 
+@media print {
+  :root { --background: white; color-scheme: light; }
+}
+
 .picture {
   width: var(--picture-size, 3.5rem);
   height: auto;

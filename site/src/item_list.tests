@@ -94,3 +94,14 @@ test "lines don't share cartons" {
   tab.click("Move to Living room")
   expect totals(tab)[2] == "2"
 }
+
+test "a treadmill and a patio table each have their own figures" {
+  (name, volume, weight, price) = each(
+    ("Treadmill", "35 cu ft", "250 lb", "$260 – $286"),
+    ("Patio table", "25 cu ft", "70 lb", "$197 – $204"),
+  )
+  tab = open_tab("/")
+  tab.click("Show all")
+  tap(tab, [name])
+  expect totals(tab)[..2] == [volume, weight] and totals(tab)[5] == price
+}

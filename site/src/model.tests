@@ -7,28 +7,81 @@ import ./job { Access, DriveMinutes, Job, Team }
 import ./rates { Rates, Truck, TruckSize }
 import ./room { Floor }
 
-pub table Packing | cubic_feet: Int | pounds: Int | minutes: Int | dollars: Int {
-  book            | 2               | 40          | 6            | 2
-  medium          | 3               | 30          | 10           | 3
-  large           | 5               | 25          | 8            | 4
-  dish            | 5               | 50          | 30           | 9
-  wardrobe        | 13              | 45          | 6            | 14
-  picture         | 3               | 20          | 12           | 8
+pub table Packing | cubic_feet: Size | pounds: Size | minutes: Size | dollars: Size {
+  book            | 2                | 40           | 6             | 2
+  medium          | 3                | 30           | 10            | 3
+  large           | 5                | 25           | 8             | 4
+  dish            | 5                | 50           | 30            | 9
+  wardrobe        | 13               | 45           | 6             | 14
+  picture         | 3                | 20           | 12            | 8
 }
 
-// Between them, these fill each size of carton and need each size of crew but the largest.
-pub table Sort | kind: Kind? | cubic_feet: Int | pounds: Int | apart_minutes: Int | cartons: Int
-    | packing: Packing {
-  sleeper  | :sleeper_sofa  | 55  | 310 | 25 | 0 | :book
-  bookcase | :bookcase      | 20  | 80  | 20 | 6 | :book
-  desk     | :desk          | 25  | 110 | 30 | 1 | :medium
-  cabinet  | :china_cabinet | 40  | 190 | 30 | 3 | :dish
-  armoire  | :armoire       | 45  | 220 | 60 | 2 | :wardrobe
-  linens   | :linens        | 0   | 0   | 0  | 3 | :large
-  mirror   | :pictures      | 0   | 0   | 0  | 1 | :picture
-  safe     | :safe          | 20  | 600 | 0  | 0 | :book
-  piano    | :grand_piano   | 80  | 750 | 90 | 0 | :book
-  statue   | none           | 350 | 90  | 30 | 0 | :book
+// Each thing in the catalog, by the same name, and a statue as the mover's own. To change a figure
+// on purpose, change it both there and here.
+pub table Sort | label: Str | cubic_feet: Int | pounds: Int | apart_minutes: Int
+    | is_usually_apart: Bool | cartons: Int | packing: Packing {
+  sofa          | "Sofa"               | 50  | 180 | 15  | false | 0 | :book
+  loveseat      | "Loveseat"           | 35  | 120 | 15  | false | 0 | :book
+  sleeper_sofa  | "Sleeper sofa"       | 55  | 310 | 25  | false | 0 | :book
+  armchair      | "Armchair"           | 20  | 70  | 0   | false | 0 | :book
+  coffee_table  | "Coffee table"       | 10  | 40  | 0   | false | 0 | :book
+  side_table    | "Side table"         | 4   | 20  | 0   | false | 0 | :book
+  television    | "TV and stand"       | 22  | 110 | 15  | false | 1 | :medium
+  bookcase      | "Bookcase"           | 20  | 80  | 20  | false | 6 | :book
+  floor_lamp    | "Floor lamp"         | 3   | 12  | 0   | false | 0 | :book
+  rug           | "Rug"                | 8   | 40  | 0   | false | 0 | :book
+  plant         | "Potted plant"       | 6   | 30  | 0   | false | 0 | :book
+  upright_piano | "Upright piano"      | 60  | 500 | 0   | false | 0 | :book
+  grand_piano   | "Grand piano"        | 80  | 750 | 90  | true  | 0 | :book
+  dining_table  | "Dining table"       | 30  | 130 | 25  | true  | 0 | :book
+  chair         | "Chair"              | 5   | 15  | 0   | false | 0 | :book
+  stool         | "Stool"              | 3   | 12  | 0   | false | 0 | :book
+  china_cabinet | "China cabinet"      | 40  | 190 | 30  | false | 3 | :dish
+  sideboard     | "Sideboard"          | 30  | 140 | 0   | false | 2 | :dish
+  refrigerator  | "Refrigerator"       | 50  | 280 | 30  | false | 0 | :book
+  stove         | "Stove"              | 25  | 170 | 0   | false | 0 | :book
+  microwave     | "Microwave"          | 3   | 35  | 0   | false | 0 | :book
+  washer        | "Washer"             | 25  | 190 | 0   | false | 0 | :book
+  dryer         | "Dryer"              | 25  | 125 | 0   | false | 0 | :book
+  freezer       | "Chest freezer"      | 30  | 150 | 0   | false | 0 | :book
+  king_bed      | "King bed"           | 75  | 270 | 50  | true  | 0 | :book
+  queen_bed     | "Queen bed"          | 60  | 200 | 40  | true  | 0 | :book
+  twin_bed      | "Twin bed"           | 35  | 100 | 25  | true  | 0 | :book
+  bunk_bed      | "Bunk bed"           | 65  | 220 | 80  | true  | 0 | :book
+  crib          | "Crib"               | 12  | 50  | 35  | true  | 0 | :book
+  dresser       | "Dresser"            | 30  | 130 | 0   | false | 2 | :large
+  nightstand    | "Nightstand"         | 5   | 30  | 0   | false | 0 | :book
+  armoire       | "Armoire"            | 45  | 220 | 60  | true  | 2 | :wardrobe
+  desk          | "Desk"               | 25  | 110 | 30  | false | 1 | :medium
+  office_chair  | "Office chair"       | 10  | 35  | 0   | false | 0 | :book
+  file_cabinet  | "File cabinet"       | 12  | 80  | 0   | false | 4 | :book
+  workbench     | "Workbench"          | 30  | 160 | 30  | false | 0 | :book
+  shelving      | "Storage rack"       | 15  | 60  | 20  | true  | 6 | :medium
+  bicycle       | "Bicycle"            | 10  | 30  | 0   | false | 0 | :book
+  mower         | "Lawn mower"         | 15  | 80  | 0   | false | 0 | :book
+  grill         | "Grill"              | 20  | 100 | 0   | false | 0 | :book
+  patio_table   | "Patio table"        | 25  | 70  | 15  | false | 0 | :book
+  treadmill     | "Treadmill"          | 35  | 250 | 40  | true  | 0 | :book
+  pool_table    | "Pool table"         | 70  | 800 | 180 | true  | 0 | :book
+  safe          | "Safe"               | 20  | 600 | 0   | false | 0 | :book
+  books         | "Shelf of books"     | 0   | 0   | 0   | false | 1 | :book
+  closet        | "Closet of clothes"  | 0   | 0   | 0   | false | 4 | :wardrobe
+  linens        | "Linens"             | 0   | 0   | 0   | false | 3 | :large
+  shoes         | "Shoes"              | 0   | 0   | 0   | false | 2 | :medium
+  dishes        | "Cupboard of dishes" | 0   | 0   | 0   | false | 2 | :dish
+  pots          | "Pots and pans"      | 0   | 0   | 0   | false | 3 | :medium
+  pantry        | "Pantry"             | 0   | 0   | 0   | false | 4 | :book
+  toiletries    | "Toiletries"         | 0   | 0   | 0   | false | 2 | :medium
+  toys          | "Toys"               | 0   | 0   | 0   | false | 3 | :large
+  pictures      | "Picture or mirror"  | 0   | 0   | 0   | false | 1 | :picture
+  computer      | "Computer"           | 0   | 0   | 0   | false | 2 | :medium
+  tools         | "Hand tools"         | 0   | 0   | 0   | false | 3 | :book
+  odds_and_ends | "Odds and ends"      | 0   | 0   | 0   | false | 1 | :medium
+  statue        | "Statue"             | 350 | 90  | 30  | false | 0 | :book
+}
+
+fn Sort.article(self) -> Article {
+  if Kind.from_name(@name) is some(kind) { :stock(kind) } else { statue(350, 90) }
 }
 
 pub data Thing { sort: Sort, floor: Floor, fullness: Fullness, is_taken_apart: Bool, stays: Bool }
@@ -69,10 +122,9 @@ pub fn Home.job(self) -> Job {
   for floor in Floor.all { job.add_room(:bedroom, floor) }
   for alike in lines(@things()) {
     thing = alike[0]
-    article: Article = if thing.sort.kind is some(kind) { :stock(kind) } else { statue(350, 90) }
     var line = Item {
       id: 0,
-      article,
+      article: thing.sort.article(),
       fullness: thing.fullness,
       is_taken_apart: thing.is_taken_apart,
     }

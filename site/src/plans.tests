@@ -1,7 +1,8 @@
 import ./catalog { Kind }
 import ./fixtures { job_with, statue }
 import ./item { Item }
-import ./model { Home, Offer }
+import ./job { Access }
+import ./model { Home, Offer, Sort, Thing }
 import ./rates { Rates, Truck }
 import ./sample
 
@@ -65,14 +66,35 @@ test "the plans are the same as if what stays behind had never been tapped" (job
   expect compare(job) == compare(without)
 }
 
-test "the teams, trips, hours and prices are those of a plain model" (home: Home) {
-  found = compare(home.job())?.plans else []
-  expect home.offers() == found.map(plan => Offer {
+fn offered(job: Job) -> List<Offer> {
+  found = compare(job)?.plans else []
+  found.map(plan => Offer {
     team: plan.team,
     trips: plan.trips.size,
     minutes: [plan.price.minutes.low, plan.price.minutes.high],
     dollars: [plan.price.dollars.low, plan.price.dollars.high],
   })
+}
+
+test "the teams, trips, hours and prices are those of a plain model" (home: Home) {
+  expect home.offers() == offered(home.job())
+}
+
+test "each thing in the catalog is quoted by its own figures" {
+  kind = Kind.all[each(0..Kind.all.size)]
+  sort = Sort.from_name(kind.name) else panic("the model should have each thing")
+  is_taken_apart = sort.is_usually_apart
+  alone = Home {
+    batches: [(1, Thing { sort, floor: :ground, fullness: :full, is_taken_apart, stays: false })],
+    origin: Access {},
+    destination: Access {},
+    is_new_home_one_level: false,
+    drive_minutes: 20,
+    does_crew_pack: true,
+    rates: none,
+  }
+
+  expect offered(job_with([kind])) == alone.offers()
 }
 
 test "a plan of exactly ten hours fits in a day, and one of a minute more doesn't" {

@@ -226,9 +226,6 @@ proof fn totals_are_within_limits(trips: [Trip], truck: Truck) {
   require every trip in trips { trip.truck == truck }
   claim trips.sum(trip => trip.cubic_feet) <= trips.size * truck.cubic_feet
   claim trips.sum(trip => trip.pounds) <= trips.size * truck.pounds
-
-  sum_bounds(trips, trip => trip.cubic_feet, 0, truck.cubic_feet)
-  sum_bounds(trips, trip => trip.pounds, 0, truck.pounds)
 }
 
 // Whether the trips take each piece exactly once, and none is empty or over this truck's limits.

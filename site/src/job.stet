@@ -76,6 +76,12 @@ pub spec fn frees_no_id(earlier: Job, later: Job) -> Bool {
 pub fn Job.retire_ids(edit self, earlier: Job) {
   claim frees_no_id(earlier, self)
 
+  // Every edit ends with this, so it mustn't change anything that the mover sees.
+  claim self == Job { ..old self, rooms: @rooms, retired_room_id: @retired_room_id }
+  claim @rooms.size == old @rooms.size and every at, room in old @rooms {
+    @rooms[at] == Room { ..room, retired_line_id: @rooms[at].retired_line_id }
+  }
+
   if @highest_room_id() < earlier.highest_room_id() { @retired_room_id = earlier.highest_room_id() }
   for edit room in @rooms {
     highest = earlier.room(room.id)?.highest_line_id() else continue

@@ -114,6 +114,8 @@ pub fn load(pieces: [Piece], truck: Truck) -> List<Trip>? {
 }
 
 fn bulkiest_first(pieces: [Piece]) -> List<Piece> {
+  claim every at in 1..result.size { result[at - 1].cubic_feet >= result[at].cubic_feet }
+
   pieces.sorted_by(piece => (-piece.cubic_feet, -piece.pounds))
 }
 

@@ -115,6 +115,9 @@ pub fn load(pieces: [Piece], truck: Truck) -> List<Trip>? {
 
 fn bulkiest_first(pieces: [Piece]) -> List<Piece> {
   claim every at in 1..result.size { result[at - 1].cubic_feet >= result[at].cubic_feet }
+  claim is_permutation(result, pieces)
+  claim result.sum(piece => piece.cubic_feet) == pieces.sum(piece => piece.cubic_feet)
+  claim result.sum(piece => piece.pounds) == pieces.sum(piece => piece.pounds)
 
   pieces.sorted_by(piece => (-piece.cubic_feet, -piece.pounds))
 }

@@ -14,7 +14,7 @@ pub data Binder {
   opening: Int = 0,
 }
 
-pub Binder is Json
+pub Binder is Json { is_saved = true }
 
 // Opens another job. The one that was open is filed, unless nothing was ever written in it.
 pub fn Binder.start(edit self, take job: Job) {

@@ -1,4 +1,5 @@
 import json
+import ./job { Access, Team }
 import ./room_color { room_color }
 
 // One value that couldn't be read would take all the mover's estimates with it.
@@ -43,4 +44,26 @@ test "rooms that have come and gone don't use up the colors" {
     expect room_color(binder.open.rooms[3].id) == room_color(4)
     binder.revise(0, it => it.job.rooms.truncate(3))
   }
+}
+
+test "a filed job that was saved with the switch for packing keeps all else that it had" {
+  text = `{"open":{},"filed":[{"customer":"Ada",`
+    + `"rooms":[{"id":7,"name":"Den","kind":"living","floor":"third"}],`
+    + `"origin":{"flights":2},"destination":{"flights":3},"is_new_home_one_level":true,`
+    + `"drive_minutes":45,"does_crew_pack":false,"rates":{"mover_hourly":70},`
+    + `"preferred":{"truck":"large","movers":5},"retired_room_id":9}]}`
+  expect json.decode<Binder>(text).filed == [
+    Job {
+      customer: "Ada",
+      rooms: [Room { id: 7, name: "Den", kind: :living, floor: :third }],
+      origin: Access { flights: 2 },
+      destination: Access { flights: 3 },
+      is_new_home_one_level: true,
+      drive_minutes: 45,
+      crew_packs: :nothing,
+      rates: Rates { mover_hourly: 70 },
+      preferred: Team { truck: :large, movers: 5 },
+      retired_room_id: 9,
+    },
+  ]
 }

@@ -1,6 +1,7 @@
 // Everything that the mover notes down about one move.
 import json { Json }
 import ./item { Article, Item }
+import ./packing { Service }
 import ./rates { Rates, TruckSize }
 import ./room { Floor, Room, RoomKind, found, left_behind }
 import ./room_color { color_count }
@@ -34,7 +35,7 @@ pub data Job {
   // Otherwise each room's things end up on the same floor that they came from.
   is_new_home_one_level: Bool = false,
   drive_minutes: DriveMinutes = 20,
-  does_crew_pack: Bool = true,
+  crew_packs: Service = :everything,
   // Each job has its own copy, so that a new rate doesn't change a quote that was already given.
   rates: Rates = Rates {},
   // The team that the mover picked in place of the recommended one.
@@ -43,7 +44,40 @@ pub data Job {
   retired_room_id: Int = 0,
 }
 
-pub Job is Json
+pub Job is Json {
+  version = 2
+
+  fn upgrade(take old: JobV1) -> Job {
+    Job {
+      customer: old.customer,
+      rooms: old.rooms,
+      origin: old.origin,
+      destination: old.destination,
+      is_new_home_one_level: old.is_new_home_one_level,
+      drive_minutes: old.drive_minutes,
+      crew_packs: if old.does_crew_pack { :everything } else { :nothing },
+      rates: old.rates,
+      preferred: old.preferred,
+      retired_room_id: old.retired_room_id,
+    }
+  }
+}
+
+// A job as it was saved when packing was one switch.
+data JobV1 {
+  customer: Text = "",
+  rooms: List<Room> = [],
+  origin: Access = Access {},
+  destination: Access = Access {},
+  is_new_home_one_level: Bool = false,
+  drive_minutes: DriveMinutes = 20,
+  does_crew_pack: Bool = true,
+  rates: Rates = Rates {},
+  preferred: Team? = none,
+  retired_room_id: Int = 0,
+}
+
+pub JobV1 is Json
 
 // A job with the rooms that nearly every home has, so that there's somewhere to start tapping.
 pub fn Job.new(take rates: Rates) -> Job {

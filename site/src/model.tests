@@ -4,6 +4,7 @@ import ./catalog { Kind }
 import ./fixtures { statue }
 import ./item { Article, Fullness, Item }
 import ./job { Access, DriveMinutes, Job, Team }
+import ./packing { Service }
 import ./rates { Rates, Truck, TruckSize }
 import ./room { Floor }
 
@@ -97,7 +98,7 @@ pub data Home {
   destination: Access,
   is_new_home_one_level: Bool,
   drive_minutes: DriveMinutes,
-  does_crew_pack: Bool,
+  crew_packs: Service,
   rates: Rates?,
 }
 
@@ -115,7 +116,7 @@ pub fn Home.job(self) -> Job {
     destination: @destination,
     is_new_home_one_level: @is_new_home_one_level,
     drive_minutes: @drive_minutes,
-    does_crew_pack: @does_crew_pack,
+    crew_packs: @crew_packs,
     rates: @rates else Rates {},
   }
 
@@ -190,18 +191,22 @@ fn Home.day(
     in_room = (here.sum(line => @seconds(line)) * percent).ceil_div(60 * pace)
     minutes += in_room
     dollars += (in_room * rate).ceil_div(60)
-    if @does_crew_pack {
-      dollars += here.sum(line => cartons(line) * line[0].sort.packing.dollars)
-    }
+    dollars += here.sum(line => @crews_cartons(line) * line[0].sort.packing.dollars)
   }
 
   (minutes, dollars)
 }
 
+fn Home.crews_cartons(self, line: [Thing]) -> Int {
+  is_breakable = line[0].sort.packing is :dish | :picture
+  is_crews = @crew_packs == :everything or (@crew_packs == :breakables and is_breakable)
+  if is_crews { cartons(line) } else { 0 }
+}
+
 fn Home.seconds(self, line: [Thing]) -> Int {
   thing = line[0]
   var seconds = if thing.is_taken_apart { 60 * line.size * thing.sort.apart_minutes } else { 0 }
-  if @does_crew_pack { seconds += 60 * cartons(line) * thing.sort.packing.minutes }
+  seconds += 60 * @crews_cartons(line) * thing.sort.packing.minutes
   new_floor: Floor = if @is_new_home_one_level { :ground } else { thing.floor }
   for piece in pieces(line) {
     seconds += carrying(piece, thing.floor, @origin) + carrying(piece, new_floor, @destination)

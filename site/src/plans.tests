@@ -90,7 +90,7 @@ test "each thing in the catalog is quoted by its own figures" {
     destination: Access {},
     is_new_home_one_level: false,
     drive_minutes: 20,
-    does_crew_pack: true,
+    crew_packs: :everything,
     rates: none,
   }
 

@@ -82,10 +82,10 @@ fn describe_stairs(access: Access) -> Text {
 fn terms(job: Job, plan: Plan) -> Text {
   truck = job.rates.truck(plan.team.truck)
   rate = wording.money(pricing.hourly(job, truck, plan.team.movers))
-  packing = if job.does_crew_pack {
-    "Each room's price includes its cartons and their packing."
-  } else {
-    "You supply the cartons, and pack them before the crew comes."
+  packing = match job.crew_packs {
+    :everything => "Each room's price includes its cartons and their packing."
+    :breakables => "We supply and pack the dish and picture cartons, and you the others."
+    :nothing => "You supply the cartons, and pack them before the crew comes."
   }
 
   "The crew and truck are {rate} an hour, plus {wording.money(truck.fee)} once. {packing} "

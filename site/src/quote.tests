@@ -27,7 +27,7 @@ test "the quote names the customer, both doors and the team that was picked" {
   tab.click("Stairs & route")
   tab.type("New home address", "2 Elm Court")
   tab.type("New home flights", "3")
-  tab.click("The crew brings the cartons and packs them")
+  tab.type("The crew packs", "Nothing")
   pick_team(tab, "large", 3)
   tab.click("Quote")
   expect tab.texts(css(".quote h2")) == ["Ada"]

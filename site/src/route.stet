@@ -1,6 +1,7 @@
 // The second step: the stairs and the carry at each home, and the drive between them.
 import ./doorway { Doorway }
 import ./job { End, max_carry_feet, max_drive_minutes, max_flights }
+import ./packing { Service }
 import ./survey
 import ./tally { free_carry_feet, stretch_feet }
 import ./wording
@@ -27,13 +28,15 @@ pub view Route() {
         />
       </label>
       <label>
-        <input
-          type="checkbox"
-          role="switch"
-          checked={job.does_crew_pack}
-          on.change={survey.change(it => it.does_crew_pack = checked)}
-        />
-        "The crew brings the cartons and packs them"
+        "The crew packs"
+        <select
+          aria-label="The crew packs"
+          value={job.crew_packs}
+          on.change={survey.change(it => it.crew_packs = value)}
+        >
+          for choice in Service.all { <option value={choice.name}>{choice.label}</option> }
+        </select>
+        <small>"Breakables are the dish and picture cartons."</small>
       </label>
       <label>
         <input

@@ -30,7 +30,7 @@ test "stairs and long carries add time, and are drawn" {
 
 test "a customer who packs saves the packing time, but the cartons still go" {
   tab = open_with_armoire()
-  tab.click("The crew brings the cartons and packs them")
+  tab.type("The crew packs", "Nothing")
   expect work(tab)[..2] == ["57 min", "0 min"]
   expect totals(tab)[..3] == ["71 cu ft", "310 lb", "2"]
 }

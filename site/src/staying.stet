@@ -107,11 +107,11 @@ proof fn work_is_of_moving_lines(job: Job, room: Room) {
   claim tally.room_handling(job, room) == moving_lines(room)
     .sum(item => tally.item_handling(item, tally.conditions_on(job, room.floor)))
   claim tally.room_carton_dollars(job, room)
-    == moving_lines(room).sum(item => tally.item_carton_dollars(item, job.does_crew_pack))
+    == moving_lines(room).sum(item => tally.item_carton_dollars(item, job.crew_packs))
 
   conditions = tally.conditions_on(job, room.floor)
   sum_is_of_moving_lines(room, item => tally.item_handling(item, conditions))
-  sum_is_of_moving_lines(room, item => tally.item_carton_dollars(item, job.does_crew_pack))
+  sum_is_of_moving_lines(room, item => tally.item_carton_dollars(item, job.crew_packs))
 }
 
 proof fn sum_is_of_moving_lines(room: Room, figure: fn(Item) -> Int) {

@@ -1,6 +1,6 @@
 // Steps and questions that the page tests share.
 import json
-import test_tabs { BrowserTab, css }
+import test_tabs { BrowserTab, css, open_tab }
 import ./binder { Binder }
 import ./job { Job }
 
@@ -49,4 +49,15 @@ pub fn in_estimates(tab: BrowserTab, button: Str) {
 pub fn add_shelves(tab: BrowserTab, count: Size, fullness: Str) {
   for _ in 0..count { tap(tab, ["Shelf of books"]) }
   tab.type("How full is Shelf of books", fullness)
+}
+
+pub fn open_sample() -> BrowserTab {
+  tab = open_tab("/")
+  tab.click("See a sample home")
+  tab
+}
+
+pub fn choose_for_home(tab: BrowserTab, crew_packs: Str) {
+  tab.click("Stairs & route")
+  tab.type("The crew packs", crew_packs)
 }

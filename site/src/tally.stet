@@ -1,6 +1,7 @@
 // Adds up what's moving: its bulk, its cartons and the work of handling it.
 import ./item { Item, moving_cartons, moving_volume, moving_weight }
 import ./job { Access, Job }
+import ./packing { Service }
 import ./room { Floor, Room }
 
 // These are one mover's seconds, at each of the two homes.
@@ -33,7 +34,7 @@ pub data Tally {
 }
 
 // What the crew faces for one room's things, counting both homes.
-pub data Conditions { flights: u8, stretches: u8, does_crew_pack: Bool }
+pub data Conditions { flights: u8, stretches: u8, crew_packs: Service }
 
 // An elevator takes as long as one flight, however high it goes.
 fn flights_to_climb(access: Access) -> Size {
@@ -49,14 +50,14 @@ pub fn conditions_on(job: Job, floor: Floor) -> Conditions {
   Conditions {
     flights: u8(indoors + flights_to_climb(job.origin) + flights_to_climb(job.destination)),
     stretches: u8(long_stretches(job.origin) + long_stretches(job.destination)),
-    does_crew_pack: job.does_crew_pack,
+    crew_packs: job.crew_packs,
   }
 }
 
 pub fn of_item(item: Item, conditions: Conditions) -> Tally {
   claim result.cubic_feet == moving_volume(item) and result.pounds == moving_weight(item)
   claim result.cartons == moving_cartons(item)
-  claim result.carton_dollars == item_carton_dollars(item, conditions.does_crew_pack)
+  claim result.carton_dollars == item_carton_dollars(item, conditions.crew_packs)
   claim handling(result) == item_handling(item, conditions)
 
   // What stays behind has no bulk, fills no cartons and takes no time.
@@ -65,7 +66,7 @@ pub fn of_item(item: Item, conditions: Conditions) -> Tally {
   (moving, cartons, carton) = (item.moving(), item.cartons(), item.carton())
   cubic_feet = moving * item.article.cubic_feet() + cartons * carton.cubic_feet
   pounds = moving * item.article.pounds() + cartons * carton.pounds
-  cartons_to_pack = if conditions.does_crew_pack { cartons } else { 0 }
+  cartons_to_pack = if conditions.crew_packs.covers(carton) { cartons } else { 0 }
   work = Work {
     packing: cartons_to_pack * carton.packing_minutes * 60,
     teardown: moving * item.teardown_minutes_each() * 60,
@@ -100,14 +101,14 @@ spec fn piece_handling(
 pub spec fn item_handling(item: Item, conditions: Conditions) -> Int {
   (article, carton) = (item.article, item.carton())
   teardown = item.teardown_minutes_each()
-  packing = if conditions.does_crew_pack { carton.packing_minutes } else { 0 }
+  packing = if conditions.crew_packs.covers(carton) { carton.packing_minutes } else { 0 }
   each_whole = piece_handling(teardown, article.cubic_feet(), article.pounds(), conditions)
   each_carton = piece_handling(packing, carton.cubic_feet, carton.pounds, conditions)
   (item.count - item.staying) * each_whole + moving_cartons(item) * each_carton
 }
 
-pub spec fn item_carton_dollars(item: Item, does_crew_pack: Bool) -> Int {
-  if does_crew_pack { moving_cartons(item) * item.carton().dollars } else { 0 }
+pub spec fn item_carton_dollars(item: Item, crew_packs: Service) -> Int {
+  if crew_packs.covers(item.carton()) { moving_cartons(item) * item.carton().dollars } else { 0 }
 }
 
 pub spec fn room_handling(job: Job, room: Room) -> Int {
@@ -119,7 +120,7 @@ pub spec fn room_handling(job: Job, room: Room) -> Int {
 pub spec fn room_carton_dollars(job: Job, room: Room) -> Int {
   claim if every item in room.items { item.staying == item.count } { result == 0 }
 
-  room.items.sum(item => item_carton_dollars(item, job.does_crew_pack))
+  room.items.sum(item => item_carton_dollars(item, job.crew_packs))
 }
 
 pub fn of_room(job: Job, room: Room) -> Tally {

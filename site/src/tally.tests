@@ -1,4 +1,4 @@
-const easy = Conditions { flights: 0, stretches: 0, does_crew_pack: true }
+const easy = Conditions { flights: 0, stretches: 0, crew_packs: :everything }
 
 test "an armoire is its own bulk and two wardrobe cartons, and is taken apart" {
   // That's 45 + 2 × 13 cubic feet, and 220 + 2 × 45 pounds.
@@ -8,7 +8,7 @@ test "an armoire is its own bulk and two wardrobe cartons, and is taken apart" {
 }
 
 test "cartons that the customer packs are still carried, but aren't sold or packed" {
-  tally = of_item(Item(1, :stock(:books)), Conditions { ..easy, does_crew_pack: false })
+  tally = of_item(Item(1, :stock(:books)), Conditions { ..easy, crew_packs: :nothing })
   expect tally == Tally { cubic_feet: 2, pounds: 40, cartons: 1, work: Work { carrying: 220 } }
 }
 

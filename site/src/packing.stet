@@ -1,0 +1,18 @@
+// The mover's choices about packing.
+import json { Json }
+import ./catalog { Carton }
+
+// What the crew packs. The customer supplies and packs the other cartons.
+pub table Service | label: Str {
+  everything      | "Everything"
+  breakables      | "Breakables"
+  nothing         | "Nothing"
+}
+
+pub Service is Json
+
+pub table Service.covers(self, carton: Carton) -> Bool {
+  :everything | _                 => true
+  :breakables | :dish or :picture => true
+  _           | _                 => false
+}

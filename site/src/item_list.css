@@ -1,6 +1,8 @@
 .found-here { display: block; padding: 0.9rem 0.9rem 0.2rem; outline: none; }
 header { display: flex; flex-wrap: wrap; align-items: baseline; justify-content: space-between; gap: 0 1rem; padding-bottom: 0.6rem; }
 
+.who-packs { display: flex; flex-wrap: wrap; align-items: center; justify-content: space-between; gap: 0.25rem 0.5rem; margin: 0 0 0.6rem; }
+
 .nothing { display: grid; justify-items: center; gap: 0.75rem; padding: 1.5rem 1.5rem 2rem; text-align: center; }
 
 ul { margin: 0; padding: 0; list-style: none; }
@@ -25,7 +27,7 @@ li {
 .stepper b { min-width: 1.75rem; text-align: center; }
 
 .options { display: flex; flex-wrap: wrap; grid-column: 1 / -1; align-items: center; gap: 0.35rem; }
-.options select, .toggle { field-sizing: content; width: auto; height: 2rem; min-height: 0; padding-block: 0; border-color: var(--border); border-radius: 1rem; font-size: 0.8rem; }
+select, .toggle { field-sizing: content; width: auto; height: 2rem; min-height: 0; padding-block: 0; border-color: var(--border); border-radius: 1rem; font-size: 0.8rem; }
 .toggle { display: flex; align-items: center; gap: 0.3rem; padding-inline: 0.5rem; border: 1px solid var(--border); }
 .toggle input { margin: 0; }
 .toggle:has(:checked) { border-color: var(--primary-text); }

@@ -4,6 +4,7 @@ import widgets/menus
 import ./crew
 import ./drawings { Picture }
 import ./item { Fullness, Item, max_count }
+import ./packing { Service }
 import ./room { Room }
 import ./survey
 import ./tally
@@ -19,6 +20,7 @@ pub view ItemList(room: Room) {
         "{wording.volume(total.cubic_feet)} · {wording.weight(total.pounds)} · {wording.cartons(total.cartons)}"
       </small>
     </header>
+    <WhoPacks room={room}/>
     if room.items.is_empty() {
       <p class="nothing muted">
         <Picture article={:stock(:odds_and_ends)}/>
@@ -30,6 +32,20 @@ pub view ItemList(room: Room) {
       for item in room.items.reversed() { <Line item={item} room={room}/> }
     </ul>
   </section>
+}
+
+view WhoPacks(room: Room) {
+  <label class="who-packs">
+    "The crew packs"
+    <select
+      aria-label="In this room the crew packs"
+      value={room.crew_packs}
+      on.change={survey.change_room(room.id, it => it.crew_packs = value)}
+    >
+      <option value="">"Same as the home ({survey.job.crew_packs.label})"</option>
+      for choice in Service.all { <option value={choice.name}>{choice.label}</option> }
+    </select>
+  </label>
 }
 
 view Line(item: Item, room: Room) {
@@ -73,7 +89,7 @@ view Line(item: Item, room: Room) {
 
 fn describe(item: Item, room: Room) -> Text {
   if item.moving() == 0 { return "Not in the estimate" }
-  load = tally.of_item(item, tally.conditions_on(survey.job, room.floor))
+  load = tally.of_item(item, tally.conditions_in(survey.job, room))
   bulk = "{wording.volume(load.cubic_feet)} · {wording.weight(load.pounds)}"
   if load.cartons == 0 {
     bulk

@@ -92,6 +92,13 @@ pub fn Job.access(self, end: End) -> edit Access {
 
 pub fn Job.room(self, id: Int) -> read Room? { @rooms.first_where(room => room.id == id) }
 
+pub fn Job.service_in(self, room: Room) -> Service {
+  // The price and its claims both find a room's choice here.
+  claim if room.crew_packs is some(own) { result == own } else { result == @crew_packs }
+
+  room.crew_packs else @crew_packs
+}
+
 // This counts the rooms that have gone.
 pub fn Job.highest_room_id(self) -> Int {
   claim result >= @retired_room_id and every room in @rooms { room.id <= result }

@@ -15,7 +15,7 @@ pub fn spreadsheet(job: Job) -> Text {
   sheet.write_row(["Room", "Item", "Moving", "Staying", "Cartons", "Cubic feet", "Pounds"])
   for room in job.rooms {
     for item in room.items {
-      load = tally.of_item(item, tally.conditions_on(job, room.floor))
+      load = tally.of_item(item, tally.conditions_in(job, room))
       sheet.write_row([
         room.name,
         item.article.name(),

@@ -99,6 +99,8 @@ pub data Home {
   is_new_home_one_level: Bool,
   drive_minutes: DriveMinutes,
   crew_packs: Service,
+  // The rooms that have their own choice. The first for a floor counts.
+  own_choices: List<(Floor, Service)> = [],
   rates: Rates?,
 }
 
@@ -121,6 +123,7 @@ pub fn Home.job(self) -> Job {
   }
 
   for floor in Floor.all { job.add_room(:bedroom, floor) }
+  for (floor, choice) in @own_choices.reversed() { job.rooms[Int(floor)].crew_packs = choice }
   for alike in lines(@things()) {
     thing = alike[0]
     var line = Item {
@@ -199,7 +202,9 @@ fn Home.day(
 
 fn Home.crews_cartons(self, line: [Thing]) -> Int {
   is_breakable = line[0].sort.packing is :dish | :picture
-  is_crews = @crew_packs == :everything or (@crew_packs == :breakables and is_breakable)
+  own = @own_choices.first_where(((floor, _)) => floor == line[0].floor)
+  choice = if own is some((_, chosen)) { chosen } else { @crew_packs }
+  is_crews = choice == :everything or (choice == :breakables and is_breakable)
   if is_crews { cartons(line) } else { 0 }
 }
 

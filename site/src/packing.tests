@@ -1,6 +1,6 @@
 // Who packs and when, as the mover and the customer see it.
 import test_tabs { BrowserTab, css, open_tab }
-import ./steps { choose_for_home, open_sample, tap, totals }
+import ./steps { choose_for_home, choose_for_room, open_sample, tap, totals }
 
 with test_tabs
 
@@ -15,6 +15,45 @@ test "at Breakables, only the dish and picture cartons are charged" {
   tab.click("Go to Bedroom")
   tap(tab, ["Picture or mirror"])
   expect totals(tab)[2] == "49" and price(tab) == "$1,754 – $2,132"
+}
+
+fn open_with_just_the_kitchen() -> BrowserTab {
+  tab = open_sample()
+  choose_for_room(tab, "Kitchen", "Everything")
+  choose_for_home(tab, "Nothing")
+  tab
+}
+
+test "a room keeps its own choice when the home's changes, until that's taken back" {
+  tab = open_with_just_the_kitchen()
+  expect price(tab) == "$1,768 – $2,155"
+  tab.click("Truck & crew")
+  expect tab.texts(css(".truck-small figcaption span:nth-child(2)"))
+    == ["599 cu ft (100%)", "172 cu ft (29%)"]
+  choose_for_room(tab, "Kitchen", "Same as the home (Nothing)")
+  expect price(tab) == "$1,574 – $1,910"
+  choose_for_home(tab, "Everything")
+  expect price(tab) == "$2,265 – $2,744"
+}
+
+test "a line that's moved follows its new room" {
+  tab = open_with_just_the_kitchen()
+  tab.click("Rooms")
+  tab.click("More for Pots and pans")
+  tab.click("Move to Living room")
+  expect price(tab) == "$1,729 – $2,099"
+  tab.click("Undo")
+  expect price(tab) == "$1,768 – $2,155"
+}
+
+test "a room can be left to the customer, which another tab sees and a reload keeps" {
+  (tab, other) = (open_sample(), open_tab("/"))
+  choose_for_room(tab, "Kitchen", "Nothing")
+  expect price(tab) == "$2,071 – $2,499" and price(other) == "$2,071 – $2,499"
+  tab.reload()
+  expect tab.value("In this room the crew packs") == ""
+  tab.click("Go to Kitchen")
+  expect tab.value("In this room the crew packs") == "nothing"
 }
 
 // What the page stored for the sample when packing was one switch.

@@ -1,6 +1,7 @@
 // A room of the customer's home, and the items that were found in it.
 import json { Json }
 import ./item { Article, Item, max_count }
+import ./packing { Service }
 
 // `flights` counts the stairs between a floor and the front door.
 pub table Floor | label: Str     | flights: Size {
@@ -29,6 +30,8 @@ pub data Room {
   kind: RoomKind,
   floor: Floor,
   items: List<Item> = [],
+  // Without a choice of its own, the room follows the home's.
+  crew_packs: Service? = none,
   // A line that has gone had this id, so each new one gets a higher one.
   retired_line_id: Int = 0,
 }

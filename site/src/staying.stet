@@ -12,7 +12,10 @@ spec fn moving_part(item: Item) -> Item {
 }
 
 spec fn rooms_move_the_same(a: Room, b: Room) -> Bool {
-  a.id == b.id and a.floor == b.floor and moving_lines(a) == moving_lines(b)
+  a.id == b.id
+    and a.floor == b.floor
+    and a.crew_packs == b.crew_packs
+    and moving_lines(a) == moving_lines(b)
 }
 
 // Whether two jobs differ only in what stays behind.
@@ -104,14 +107,14 @@ proof fn same_price(a: Job, b: Job, first: Plan, second: Plan) {
 }
 
 proof fn work_is_of_moving_lines(job: Job, room: Room) {
-  claim tally.room_handling(job, room) == moving_lines(room)
-    .sum(item => tally.item_handling(item, tally.conditions_on(job, room.floor)))
+  claim tally.room_handling(job, room)
+    == moving_lines(room).sum(item => tally.item_handling(item, tally.conditions_in(job, room)))
   claim tally.room_carton_dollars(job, room)
-    == moving_lines(room).sum(item => tally.item_carton_dollars(item, job.crew_packs))
+    == moving_lines(room).sum(item => tally.item_carton_dollars(item, job.service_in(room)))
 
-  conditions = tally.conditions_on(job, room.floor)
+  conditions = tally.conditions_in(job, room)
   sum_is_of_moving_lines(room, item => tally.item_handling(item, conditions))
-  sum_is_of_moving_lines(room, item => tally.item_carton_dollars(item, job.crew_packs))
+  sum_is_of_moving_lines(room, item => tally.item_carton_dollars(item, job.service_in(room)))
 }
 
 proof fn sum_is_of_moving_lines(room: Room, figure: fn(Item) -> Int) {

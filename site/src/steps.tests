@@ -61,3 +61,9 @@ pub fn choose_for_home(tab: BrowserTab, crew_packs: Str) {
   tab.click("Stairs & route")
   tab.type("The crew packs", crew_packs)
 }
+
+pub fn choose_for_room(tab: BrowserTab, room: Str, crew_packs: Str) {
+  tab.click("Rooms")
+  tab.click("Go to {room}")
+  tab.type("In this room the crew packs", crew_packs)
+}

@@ -20,12 +20,14 @@ type Edit =
   | name_customer
   | add_stairs
   | pick_team
+  | choose_for_home
+  | choose_for_room
   | set_rate(Hourly)
 
 // Opens the step's form, menu or screen, and does all but the last press.
 fn begin(tab: BrowserTab, step: Edit) {
   match step {
-    :tap_rug | :leave_sofa | :name_customer => return
+    :tap_rug | :leave_sofa | :name_customer | :choose_for_room => return
     :move_sofa | :remove_sofa => tab.click("More for Sofa")
     :add_custom => {
       tab.click("Something else")
@@ -38,7 +40,7 @@ fn begin(tab: BrowserTab, step: Edit) {
       tab.click("Edit room")
       tab.type("Name", "Den")
     }
-    :add_stairs => tab.click("Stairs & route")
+    :add_stairs | :choose_for_home => tab.click("Stairs & route")
     :pick_team => tab.click("Truck & crew")
     :set_rate(dollars) => {
       tab.click("Rates")
@@ -60,6 +62,8 @@ fn finish(tab: BrowserTab, step: Edit) {
     :name_customer => tab.type("Customer", "Cy")
     :add_stairs => tab.type("Old home flights", "2")
     :pick_team => tab.click(css(".truck-large .crew:last-child"))
+    :choose_for_home => tab.type("The crew packs", "Breakables")
+    :choose_for_room => tab.type("In this room the crew packs", "Nothing")
   }
 }
 

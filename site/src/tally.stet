@@ -2,7 +2,7 @@
 import ./item { Item, moving_cartons, moving_volume, moving_weight }
 import ./job { Access, Job }
 import ./packing { Service }
-import ./room { Floor, Room }
+import ./room { Room }
 
 // These are one mover's seconds, at each of the two homes.
 const carrying_per_cubic_foot = 15
@@ -45,12 +45,13 @@ fn long_stretches(access: Access) -> Size {
   max(access.carry_feet - free_carry_feet, 0).ceil_div(stretch_feet)
 }
 
-pub fn conditions_on(job: Job, floor: Floor) -> Conditions {
+pub fn conditions_in(job: Job, room: Room) -> Conditions {
+  floor = room.floor
   indoors = if job.is_new_home_one_level { floor.flights } else { 2 * floor.flights }
   Conditions {
     flights: u8(indoors + flights_to_climb(job.origin) + flights_to_climb(job.destination)),
     stretches: u8(long_stretches(job.origin) + long_stretches(job.destination)),
-    crew_packs: job.crew_packs,
+    crew_packs: job.service_in(room),
   }
 }
 
@@ -114,13 +115,13 @@ pub spec fn item_carton_dollars(item: Item, crew_packs: Service) -> Int {
 pub spec fn room_handling(job: Job, room: Room) -> Int {
   claim if every item in room.items { item.staying == item.count } { result == 0 }
 
-  room.items.sum(item => item_handling(item, conditions_on(job, room.floor)))
+  room.items.sum(item => item_handling(item, conditions_in(job, room)))
 }
 
 pub spec fn room_carton_dollars(job: Job, room: Room) -> Int {
   claim if every item in room.items { item.staying == item.count } { result == 0 }
 
-  room.items.sum(item => item_carton_dollars(item, job.crew_packs))
+  room.items.sum(item => item_carton_dollars(item, job.service_in(room)))
 }
 
 pub fn of_room(job: Job, room: Room) -> Tally {
@@ -130,7 +131,7 @@ pub fn of_room(job: Job, room: Room) -> Tally {
   claim result.carton_dollars == room_carton_dollars(job, room)
   claim handling(result) == room_handling(job, room)
 
-  conditions = conditions_on(job, room.floor)
+  conditions = conditions_in(job, room)
   var total = Tally {}
   for item in room.items { total.add(of_item(item, conditions)) }
   total

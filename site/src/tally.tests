@@ -1,3 +1,5 @@
+import ./room { Floor }
+
 const easy = Conditions { flights: 0, stretches: 0, crew_packs: :everything }
 
 test "an armoire is its own bulk and two wardrobe cartons, and is taken apart" {
@@ -10,6 +12,10 @@ test "an armoire is its own bulk and two wardrobe cartons, and is taken apart" {
 test "cartons that the customer packs are still carried, but aren't sold or packed" {
   tally = of_item(Item(1, :stock(:books)), Conditions { ..easy, crew_packs: :nothing })
   expect tally == Tally { cubic_feet: 2, pounds: 40, cartons: 1, work: Work { carrying: 220 } }
+}
+
+fn conditions_on(job: Job, floor: Floor) -> Conditions {
+  conditions_in(job, Room { id: 1, name: "Den", kind: :living, floor })
 }
 
 test "stairs count indoors and out, at both homes" {

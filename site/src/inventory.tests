@@ -27,10 +27,10 @@ test "the download has every line" {
   tab = open_quote()
   tab.click("Download inventory")
   expect tab.downloads()[0].text().replace("\"", "").lines()[1..] == [
-    "Living room,Sofa,0,1,0,0,0",
-    "Living room,Bookcase,2,1,12,64,640",
-    "Bedroom,Armoire,1,0,2,71,310",
-    "Bedroom,Shelf of books,1,0,1,2,40",
+    "Living room,Sofa,0,1,0,0,0,",
+    "Living room,Bookcase,2,1,12,64,640,Crew",
+    "Bedroom,Armoire,1,0,2,71,310,Crew",
+    "Bedroom,Shelf of books,1,0,1,2,40,Crew",
   ]
 }
 
@@ -45,5 +45,5 @@ test "the trucks, the quote and the download all have a line's shared cartons" {
   expect tab.texts(css(".inventory li small")) == ["5 book cartons"]
   tab.click("Download inventory")
   expect tab.downloads()[0].text().replace("\"", "").lines()[1..]
-    == ["Living room,Shelf of books,10,0,5,10,200"]
+    == ["Living room,Shelf of books,10,0,5,10,200,Crew"]
 }

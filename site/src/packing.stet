@@ -16,3 +16,8 @@ pub table Service.covers(self, carton: Carton) -> Bool {
   :breakables | :dish or :picture => true
   _           | _                 => false
 }
+
+pub table Party | label: Str {
+  crew          | "Crew"
+  customer      | "Customer"
+}

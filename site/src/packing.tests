@@ -10,11 +10,12 @@ test "at Breakables, only the dish and picture cartons are charged" {
   tab = open_sample()
   choose_for_home(tab, "Breakables")
   expect price(tab) == "$1,729 – $2,103"
-  expect tab.texts(css(".work b"))[1] == "2 h"
+  expect tab.texts(css(".work b"))[1] == "2 h" and cartons(tab)[0] == ["4 dish"]
   tab.click("Rooms")
   tab.click("Go to Bedroom")
   tap(tab, ["Picture or mirror"])
   expect totals(tab)[2] == "49" and price(tab) == "$1,754 – $2,132"
+  expect cartons(tab)[0] == ["4 dish", "1 picture"]
 }
 
 fn open_with_just_the_kitchen() -> BrowserTab {
@@ -41,7 +42,7 @@ test "a line that's moved follows its new room" {
   tab.click("Rooms")
   tab.click("More for Pots and pans")
   tab.click("Move to Living room")
-  expect price(tab) == "$1,729 – $2,099"
+  expect price(tab) == "$1,729 – $2,099" and cartons(tab)[0] == ["4 dish"]
   tab.click("Undo")
   expect price(tab) == "$1,768 – $2,155"
 }
@@ -54,6 +55,46 @@ test "a room can be left to the customer, which another tab sees and a reload ke
   expect tab.value("In this room the crew packs") == ""
   tab.click("Go to Kitchen")
   expect tab.value("In this room the crew packs") == "nothing"
+}
+
+// The cartons that we pack, and those that you pack.
+fn cartons(tab: BrowserTab) -> List<List<Text>> {
+  tab.click("Quote")
+  ["crew", "customer"].map(party => tab.texts(css(".cartons.by-{party} li")))
+}
+
+fn headings(tab: BrowserTab) -> List<Text> { tab.texts(css(".quote h3")) }
+
+test "the quote counts each side's cartons, and marks the lines that the customer packs" {
+  tab = open_with_just_the_kitchen()
+  expect cartons(tab)[0] == ["3 medium", "4 dish"]
+  expect cartons(tab)[1] == ["17 book", "8 medium", "8 large", "8 wardrobe"]
+  expect headings(tab) == ["We pack", "You pack", "Inventory"]
+  expect tab.texts(css(".inventory li small")).filter(remark => not remark.is_empty())[..5] == [
+    "1 medium carton, you pack",
+    "12 book cartons, you pack",
+    "taken apart",
+    "4 dish cartons",
+    "3 medium cartons",
+  ]
+}
+
+test "a heading with no cartons is left out" {
+  tab = open_sample()
+  expect cartons(tab)[1].is_empty() and headings(tab) == ["We pack", "Inventory"]
+  choose_for_home(tab, "Nothing")
+  expect cartons(tab)[0].is_empty() and headings(tab) == ["You pack", "Inventory"]
+}
+
+test "the spreadsheet says who packs each line that has cartons" {
+  tab = open_with_just_the_kitchen()
+  tab.click("Quote")
+  tab.click("Download inventory")
+  rows = tab.downloads()[0].text().replace("\"", "").lines().map(row => Text(row))
+  expect rows[0].ends_with(",Pounds,Packed by")
+  expect rows.has("Kitchen,Pots and pans,1,0,3,9,90,Crew")
+  expect rows.has("Kids' room,Toys,1,0,3,15,75,Customer")
+  expect rows.has("Living room,Sofa,1,0,0,50,180,")
 }
 
 // What the page stored for the sample when packing was one switch.

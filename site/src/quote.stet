@@ -8,8 +8,8 @@ import ./job { Access, Job }
 import ./manifest
 import ./no_quote { NoQuote }
 import ./plans { Plan }
-import ./pricing
 import ./survey
+import ./terms { terms }
 import ./wording
 
 pub view Quote() {
@@ -77,17 +77,4 @@ view Door(label: Str, access: Access) {
 fn describe_stairs(access: Access) -> Text {
   if access.flights == 0 { return "Street level" }
   if access.has_elevator { "By elevator" } else { access.flights.with_noun("flight", "flights") }
-}
-
-fn terms(job: Job, plan: Plan) -> Text {
-  truck = job.rates.truck(plan.team.truck)
-  rate = wording.money(pricing.hourly(job, truck, plan.team.movers))
-  packing = match job.crew_packs {
-    :everything => "Each room's price includes its cartons and their packing."
-    :breakables => "We supply and pack the dish and picture cartons, and you the others."
-    :nothing => "You supply the cartons, and pack them before the crew comes."
-  }
-
-  "The crew and truck are {rate} an hour, plus {wording.money(truck.fee)} once. {packing} "
-    + "The range runs from a good day to a slow one, and isn't a fixed price."
 }

@@ -19,6 +19,11 @@ pub fn plan(chosen: Plan) -> Text {
   "{chosen.team.truck.label}, {trips(chosen.trips.size)}, {chosen.team.movers} movers"
 }
 
+pub fn list(names: [Text]) -> Text {
+  if names.size < 2 { return names.join("") }
+  "{names[..names.size - 1].join(", ")} and {names[names.size - 1]}"
+}
+
 pub fn money(dollars: Int) -> Text { "${dollars.with_commas()}" }
 
 pub fn money_range(dollars: Range) -> Text {
@@ -43,5 +48,6 @@ fn quarters(count: Int) -> Text {
 }
 
 expect time(59) == "59 min" and time(120) == "2 h" and time(61) == "1 h 1 min"
+expect list(["A"]) == "A" and list(["A", "B", "C"]) == "A, B and C"
 expect hours_range(Range { low: 44, high: 106 }) == "½ – 2 h"
 expect money_range(Range { low: 950, high: 1200 }) == "$950 – $1,200"

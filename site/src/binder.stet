@@ -62,7 +62,7 @@ spec fn took_just_changes(before: Rates, after: Rates, shown: Rates, typed: Rate
 spec fn figures(rates: Rates) -> List<Int> {
   (large, small) = (rates.large, rates.small)
   [
-    rates.mover_hourly,
+    rates.mover_hourly, rates.packing_day,
     large.cubic_feet, large.pounds, large.fee, large.hourly,
     small.cubic_feet, small.pounds, small.fee, small.hourly,
   ]

@@ -14,6 +14,7 @@ pub fn all_rates(shown: Rates, typed: Rates, newest: Rates) -> Rates {
   Rates {
     company: field(shown.company, typed.company, newest.company),
     mover_hourly: field(shown.mover_hourly, typed.mover_hourly, newest.mover_hourly),
+    packing_day: field(shown.packing_day, typed.packing_day, newest.packing_day),
     large: truck(shown.large, typed.large, newest.large),
     small: truck(shown.small, typed.small, newest.small),
   }

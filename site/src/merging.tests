@@ -9,6 +9,7 @@ with test_tabs
 table Field     | form: Str        | label: Str                      | text: Str? {
   company       | "Rates"          | "Company"                       | "Swift"
   mover_hourly  | "Rates"          | "Each mover, $ an hour"         | "70"
+  packing_day   | "Rates"          | "Packing day, $ a day"          | "50"
   large_volume  | "Rates"          | "Large truck usable cubic feet" | "1200"
   large_payload | "Rates"          | "Large truck payload in pounds" | "9000"
   large_fee     | "Rates"          | "Large truck $ a move"          | "200"

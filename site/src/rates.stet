@@ -18,6 +18,8 @@ pub data Truck { cubic_feet: TruckVolume, pounds: TruckPayload, fee: Dollars, ho
 pub data Rates {
   company: Text = "",
   mover_hourly: Dollars = 55,
+  // This is charged for each day that packers come, besides their hours.
+  packing_day: Dollars = 150,
   large: Truck = Truck { cubic_feet: 1600, pounds: 10_000, fee: 250, hourly: 60 },
   small: Truck = Truck { cubic_feet: 600, pounds: 3500, fee: 80, hourly: 35 },
 }

@@ -22,10 +22,14 @@ pub view RatesForm(on.close) {
         </p>
       </hgroup>
       <div class="pairs">
-        <label>"Company" <input maxlength="80" value={edit @draft.company}/></label>
+        <label class="company">"Company" <input maxlength="80" value={edit @draft.company}/></label>
         <label>
           "Each mover, $ an hour"
           <input required inputmode="numeric" value={edit @draft.mover_hourly}/>
+        </label>
+        <label>
+          "Packing day, $ a day"
+          <input required inputmode="numeric" value={edit @draft.packing_day}/>
         </label>
       </div>
       <TruckFields size={:large} truck={edit @draft.large}/>

@@ -1,5 +1,5 @@
 import test_tabs { BrowserTab, css, open_tab }
-import ./steps { in_estimates, set_hourly, tap, totals }
+import ./steps { in_estimates, set_hourly, set_packing_day, tap, totals }
 
 with test_tabs
 
@@ -132,4 +132,22 @@ test "a form that was left open doesn't take back a payload that another tab has
   second.click("Save")
   first.click("Save")
   expect totals(first)[1] == "540 lb" and totals(first)[3] == "2 trips"
+}
+
+fn packing_day(tab: BrowserTab) -> Text {
+  tab.click("Rates")
+  shown = tab.value("Packing day, $ a day")
+  tab.click("Cancel")
+  shown
+}
+
+test "the packing day's rate reaches new estimates, but not one that was filed" {
+  tab = open_tab("/")
+  tab.type("Customer", "Ada")
+  in_estimates(tab, "New estimate")
+  set_packing_day(tab, 50)
+  in_estimates(tab, "Open Ada")
+  expect packing_day(tab) == "150"
+  in_estimates(tab, "New estimate")
+  expect packing_day(tab) == "50"
 }

@@ -67,3 +67,9 @@ pub fn choose_for_room(tab: BrowserTab, room: Str, crew_packs: Str) {
   tab.click("Go to {room}")
   tab.type("In this room the crew packs", crew_packs)
 }
+
+pub fn set_packing_day(tab: BrowserTab, dollars: Int) {
+  tab.click("Rates")
+  tab.type("Packing day, $ a day", "{dollars}")
+  tab.click("Save")
+}

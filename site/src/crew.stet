@@ -8,6 +8,8 @@ pub const pounds_per_mover = 150
 pub const smallest = 2
 pub const largest = 6
 
+pub const working_day_minutes = 10 * 60
+
 pub type Movers = Int where smallest <= it <= largest
 
 // A crew's speed, in hundredths of one mover's. In a large crew, people wait for each other.

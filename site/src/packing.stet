@@ -17,6 +17,9 @@ pub table Service.covers(self, carton: Carton) -> Bool {
   _           | _                 => false
 }
 
+// The customer needs their clothes until the last morning.
+pub fn waits_for_moving_day(carton: Carton) -> Bool { carton == :wardrobe }
+
 pub table Party | label: Str {
   crew          | "Crew"
   customer      | "Customer"

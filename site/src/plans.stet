@@ -1,5 +1,5 @@
 // Works out every team that can do the job, and recommends one.
-import ./crew
+import ./crew { working_day_minutes }
 import ./item { Item }
 import ./job { Job, Team }
 import ./loading { Trip }
@@ -9,8 +9,6 @@ import ./room { Room }
 import ./tally
 
 part staying
-
-pub const working_day_minutes = 10 * 60
 
 pub data Plan { team: Team, trips: List<Trip>, price: Price }
 

@@ -12,6 +12,16 @@ test "a sofa and a bookcase, worked by hand" {
   expect quoted.dollars == Range { low: 310, high: 351 }
 }
 
+test "the same, with the books packed beforehand" {
+  // Two packers take 17 to 22 minutes at $110 an hour, or $32 to $41. That leaves the movers 34 to
+  // 45 minutes, or $83 to $109.
+  job = job_with([:sofa, :bookcase])
+  quoted = price(job, job.rates.small, 2, 1, packers: packers.hire(job))
+  expect quoted.rooms[0].dollars == Range { low: 32 + 83 + 12, high: 41 + 109 + 12 }
+  expect quoted.minutes == Range { low: 74, high: 85 } and quoted.packing_fee == 150
+  expect quoted.dollars == Range { low: 127 + 177 + 150, high: 162 + 177 + 150 }
+}
+
 test "three trips are five drives" {
   job = Job { ..job_with([:sofa]), drive_minutes: 30 }
   expect price(job, job.rates.small, 2, 3).road_minutes == 5 * 30 + 3 * 20

@@ -1,7 +1,7 @@
 // Adds up what's moving: its bulk, its cartons and the work of handling it.
 import ./item { Item, moving_cartons, moving_volume, moving_weight }
 import ./job { Access, Job }
-import ./packing { Service }
+import ./packing { Service, waits_for_moving_day }
 import ./room { Room }
 
 // These are one mover's seconds, at each of the two homes.
@@ -31,6 +31,8 @@ pub data Tally {
   cartons: Int = 0,
   carton_dollars: Int = 0,
   work: Work = Work {},
+  // The seconds of that packing which could be done before moving day.
+  early_packing: Int = 0,
 }
 
 // What the crew faces for one room's things, counting both homes.
@@ -60,6 +62,7 @@ pub fn of_item(item: Item, conditions: Conditions) -> Tally {
   claim result.cartons == moving_cartons(item)
   claim result.carton_dollars == item_carton_dollars(item, conditions.crew_packs)
   claim handling(result) == item_handling(item, conditions)
+  claim result.early_packing == item_early_packing(item, conditions.crew_packs)
 
   // What stays behind has no bulk, fills no cartons and takes no time.
   claim if item.staying == item.count { result == Tally {} }
@@ -76,7 +79,9 @@ pub fn of_item(item: Item, conditions: Conditions) -> Tally {
     long_carry: conditions.stretches * cubic_feet * stretch_per_cubic_foot,
   }
 
-  Tally { cubic_feet, pounds, cartons, carton_dollars: cartons_to_pack * carton.dollars, work }
+  carton_dollars = cartons_to_pack * carton.dollars
+  early_packing = if waits_for_moving_day(carton) { 0 } else { work.packing }
+  Tally { cubic_feet, pounds, cartons, carton_dollars, work, early_packing }
 }
 
 // All of a tally's work, as a sum that can't overflow.
@@ -112,6 +117,12 @@ pub spec fn item_carton_dollars(item: Item, crew_packs: Service) -> Int {
   if crew_packs.covers(item.carton()) { moving_cartons(item) * item.carton().dollars } else { 0 }
 }
 
+pub spec fn item_early_packing(item: Item, crew_packs: Service) -> Int {
+  carton = item.carton()
+  if carton == :wardrobe or not crew_packs.covers(carton) { return 0 }
+  moving_cartons(item) * carton.packing_minutes * 60
+}
+
 pub spec fn room_handling(job: Job, room: Room) -> Int {
   claim if every item in room.items { item.staying == item.count } { result == 0 }
 
@@ -124,12 +135,19 @@ pub spec fn room_carton_dollars(job: Job, room: Room) -> Int {
   room.items.sum(item => item_carton_dollars(item, job.service_in(room)))
 }
 
+pub spec fn room_early_packing(job: Job, room: Room) -> Int {
+  claim 0 <= result <= room_handling(job, room)
+
+  room.items.sum(item => item_early_packing(item, job.service_in(room)))
+}
+
 pub fn of_room(job: Job, room: Room) -> Tally {
   claim result.cubic_feet == room.items.sum(moving_volume)
   claim result.pounds == room.items.sum(moving_weight)
   claim result.cartons == room.items.sum(moving_cartons)
   claim result.carton_dollars == room_carton_dollars(job, room)
   claim handling(result) == room_handling(job, room)
+  claim result.early_packing == room_early_packing(job, room)
 
   conditions = conditions_in(job, room)
   var total = Tally {}
@@ -161,6 +179,7 @@ fn Tally.add(edit self, other: Tally) {
   @work.carrying += other.work.carrying
   @work.stairs += other.work.stairs
   @work.long_carry += other.work.long_carry
+  @early_packing += other.early_packing
 }
 
 // Items that stay behind count just as if they had never been tapped.

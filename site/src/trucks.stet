@@ -1,11 +1,11 @@
 // The third step, which sets the two trucks side by side with each size of crew.
 import icons { Icon }
 import ./convoy { Convoy, Legend }
-import ./crew
+import ./crew { working_day_minutes }
 import ./job { Team }
 import ./loading
 import ./no_quote { NoQuote }
-import ./plans { Comparison, Plan, working_day_minutes }
+import ./plans { Comparison, Plan }
 import ./rates { TruckSize }
 import ./survey
 import ./wording

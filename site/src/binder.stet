@@ -108,7 +108,9 @@ pub fn is_blank(job: Job) -> Bool {
       and every room in job.rooms { room.items.is_empty() }
   }
 
-  unnumbered(job) == unnumbered(Job(job.rates))
+  // A blank one that was saved before there were packing days has another timing.
+  fresh = Job { ..Job(job.rates), timing: job.timing }
+  unnumbered(job) == unnumbered(fresh)
 }
 
 // A thing that was added and taken out again leaves a trace only in the ids.

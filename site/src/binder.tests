@@ -9,8 +9,10 @@ test "any binder reads back as it was saved" (binder: Binder) {
 
 test "a binder that was saved before openings were counted still reads" {
   text = `{"open":{"customer":"Bob"},"filed":[{"customer":"Ada"}]}`
-  expect json.try_decode<Binder>(text)
-    == some(Binder { open: Job { customer: "Bob" }, filed: [Job { customer: "Ada" }] })
+  expect json.try_decode<Binder>(text) == some(Binder {
+    open: Job { customer: "Bob", timing: :moving_day },
+    filed: [Job { customer: "Ada", timing: :moving_day }],
+  })
 }
 
 test "a binder that was saved before ids were retired reads, and doesn't give them out again" {
@@ -61,9 +63,16 @@ test "a filed job that was saved with the switch for packing keeps all else that
       is_new_home_one_level: true,
       drive_minutes: 45,
       crew_packs: :nothing,
+      timing: :moving_day,
       rates: Rates { mover_hourly: 70 },
       preferred: Team { truck: :large, movers: 5 },
       retired_room_id: 9,
     },
   ]
+}
+
+test "a blank estimate that was saved before there were packing days is still blank" {
+  text = `{"open":{"rooms":` + json.encode(Job(Rates {}).rooms) + `,"does_crew_pack":true}}`
+  saved = json.decode<Binder>(text).open
+  expect saved.timing == :moving_day and is_blank(saved)
 }

@@ -1,6 +1,7 @@
 import test_tabs { css, open_tab }
 import ./catalog { Kind }
 import ./fixtures { job_with }
+import ./job { Job }
 import ./steps { add_custom, store_job, tap, totals }
 
 with test_tabs
@@ -37,7 +38,8 @@ test "a long line of trips is cut short" {
 
 test "twelve sofas and 88 shelves of books are spread over two small trips" {
   tab = open_tab("/")
-  store_job(tab, job_with(List.filled(12, Kind.sofa) + List.filled(88, Kind.books)))
+  load = job_with(List.filled(12, Kind.sofa) + List.filled(88, Kind.books))
+  store_job(tab, Job { ..load, timing: :moving_day })
   tab.click("Truck & crew")
   expect tab.texts(css(".truck-small figcaption span"))
     == ["388 cu ft (65%)", "2,840 lb (82%)", "388 cu ft (65%)", "2,840 lb (82%)"]

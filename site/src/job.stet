@@ -1,7 +1,7 @@
 // Everything that the mover notes down about one move.
 import json { Json }
 import ./item { Article, Item }
-import ./packing { Service }
+import ./packing { Service, Timing }
 import ./rates { Rates, TruckSize }
 import ./room { Floor, Room, RoomKind, found, left_behind }
 import ./room_color { color_count }
@@ -36,6 +36,7 @@ pub data Job {
   is_new_home_one_level: Bool = false,
   drive_minutes: DriveMinutes = 20,
   crew_packs: Service = :everything,
+  timing: Timing = :whichever,
   // Each job has its own copy, so that a new rate doesn't change a quote that was already given.
   rates: Rates = Rates {},
   // The team that the mover picked in place of the recommended one.
@@ -56,6 +57,7 @@ pub Job is Json {
       is_new_home_one_level: old.is_new_home_one_level,
       drive_minutes: old.drive_minutes,
       crew_packs: if old.does_crew_pack { :everything } else { :nothing },
+      timing: :moving_day,
       rates: old.rates,
       preferred: old.preferred,
       retired_room_id: old.retired_room_id,

@@ -33,15 +33,19 @@ fn cartons_in(job: Job, room: Room, party: Party, carton: Carton) -> Int {
 pub proof fn each_carton_is_listed_once(job: Job, carton: Carton) {
   claim if cartons_needed(job, :crew, carton) returns ours
       and cartons_needed(job, :customer, carton) returns yours {
-    ours + yours == job.rooms.sum(
-      room => room.items.sum(item => if item.carton() == carton { moving_cartons(item) } else { 0 })
-    )
+    ours + yours == job.rooms.sum(room => room.items.sum(item => if item.carton() == carton {
+      moving_cartons(item)
+    } else {
+      0
+    }))
   }
 }
 
 pub fn spreadsheet(job: Job) -> Text {
   var sheet = csv.Writer.for_people(',')
-  sheet.write_row(["Room", "Item", "Moving", "Staying", "Cartons", "Cubic feet", "Pounds", "Packed by"])
+  sheet.write_row([
+    "Room", "Item", "Moving", "Staying", "Cartons", "Cubic feet", "Pounds", "Packed by",
+  ])
   for room in job.rooms {
     for item in room.items {
       load = tally.of_item(item, tally.conditions_in(job, room))

@@ -4,7 +4,7 @@ import ./catalog { Kind }
 import ./fixtures { statue }
 import ./item { Article, Fullness, Item }
 import ./job { Access, DriveMinutes, Job, Team }
-import ./packing { Service }
+import ./packing { Service, Timing }
 import ./rates { Rates, Truck, TruckSize }
 import ./room { Floor }
 
@@ -101,11 +101,15 @@ pub data Home {
   crew_packs: Service,
   // The rooms that have their own choice. The first for a floor counts.
   own_choices: List<(Floor, Service)> = [],
+  timing: Timing = :whichever,
   rates: Rates?,
 }
 
 // Each list has the figure for a good day, and then for a slow one.
-pub data Offer { team: Team, trips: Int, minutes: List<Int>, dollars: List<Int> }
+pub data Offer { team: Team, trips: Int, minutes: List<Int>, dollars: List<Int>, early: Shift? }
+
+// The packers' work.
+pub data Shift { packers: Int, minutes: List<Int>, days: Int }
 
 fn Home.things(self) -> List<Thing> {
   @batches.flat_map(((copies, thing)) => List.filled(copies, thing))
@@ -119,6 +123,7 @@ pub fn Home.job(self) -> Job {
     is_new_home_one_level: @is_new_home_one_level,
     drive_minutes: @drive_minutes,
     crew_packs: @crew_packs,
+    timing: @timing,
     rates: @rates else Rates {},
   }
 
@@ -163,13 +168,14 @@ pub fn Home.offers(self) -> List<Offer> {
     trips = truckloads(load, truck).size
     for movers in 2..=6 {
       if load.any(piece => piece.pounds > 150 * movers) { continue }
-      rate = movers * rates.mover_hourly + truck.hourly
-      days = [90, 120].map(percent => @day(moving, movers, trips, rate, percent))
-      offers.push(Offer {
-        team: Team { truck: size, movers },
-        trips,
-        minutes: days.map(((minutes, _)) => minutes),
-        dollars: days.map(((_, dollars)) => truck.fee + dollars),
+      team = Team { truck: size, movers }
+      same_day = @offer(moving, team, truck, trips, none)
+      beforehand = @offer(moving, team, truck, trips, @shift(moving))
+      offers.push(match @timing {
+        :moving_day => same_day
+        :beforehand => beforehand
+        :whichever =>
+          [same_day, beforehand].sorted_by(way => (way.minutes[1] > 600, way.dollars[1]))[0]
       })
     }
   }
@@ -177,27 +183,67 @@ pub fn Home.offers(self) -> List<Offer> {
   offers
 }
 
-// The minutes and the dollars, if the handling takes this percent of its usual time.
-fn Home.day(
+fn Home.offer(
   self,
   moving: [List<Thing>],
-  movers: Int,
+  team: Team,
+  truck: Truck,
   trips: Int,
-  rate: Int,
-  percent: Int,
-) -> (Int, Int) {
-  pace = [200, 295, 385, 460, 525][movers - 2]
-  var minutes = trips * (20 + 2 * @drive_minutes) - @drive_minutes
-  var dollars = (minutes * rate).ceil_div(60)
-  for floor in Floor.all {
-    here = moving.filter(line => line[0].floor == floor)
-    in_room = (here.sum(line => @seconds(line)) * percent).ceil_div(60 * pace)
-    minutes += in_room
-    dollars += (in_room * rate).ceil_div(60)
-    dollars += here.sum(line => @crews_cartons(line) * line[0].sort.packing.dollars)
+  early: Shift?,
+) -> Offer {
+  rates = @rates else Rates {}
+  rate = team.movers * rates.mover_hourly + truck.hourly
+  on_road = trips * (20 + 2 * @drive_minutes) - @drive_minutes
+  var offer = Offer { team, trips, minutes: [], dollars: [], early }
+  for percent in [90, 120] {
+    var minutes = on_road, dollars = truck.fee + (on_road * rate).ceil_div(60)
+    for floor in Floor.all {
+      here = moving.filter(line => line[0].floor == floor)
+      var seconds = here.sum(line => @seconds(line))
+      if early is some(shift) {
+        packing = here.sum(line => @early_seconds(line))
+        seconds -= packing
+        dollars += (
+          shared(packing, shift.packers, percent) * shift.packers * rates.mover_hourly
+        ).ceil_div(60)
+      }
+
+      in_room = shared(seconds, team.movers, percent)
+      minutes += in_room
+      dollars += (in_room * rate).ceil_div(60)
+      dollars += here.sum(line => @crews_cartons(line) * line[0].sort.packing.dollars)
+    }
+
+    offer.minutes.push(minutes)
+    offer.dollars.push(dollars + (early?.days else 0) * rates.packing_day)
   }
 
-  (minutes, dollars)
+  offer
+}
+
+// A crew's minutes, if the work takes this percent of its usual time.
+fn shared(seconds: Int, people: Int, percent: Int) -> Int {
+  (seconds * percent).ceil_div(60 * [200, 295, 385, 460, 525][people - 2])
+}
+
+fn Home.shift(self, moving: [List<Thing>]) -> Shift? {
+  rooms = Floor.all.map(
+    floor => moving.filter(line => line[0].floor == floor).sum(line => @early_seconds(line))
+  )
+  if rooms.sum() == 0 { return none }
+  for packers in 2..=6 {
+    minutes = [90, 120].map(percent => rooms.sum(seconds => shared(seconds, packers, percent)))
+    var days = 1
+    while minutes[1] > 600 * days { days += 1 }
+    if days == 1 or packers == 6 { return Shift { packers, minutes, days } }
+  }
+
+  panic("six are always sent")
+}
+
+fn Home.early_seconds(self, line: [Thing]) -> Int {
+  packing = line[0].sort.packing
+  if packing == :wardrobe { 0 } else { 60 * @crews_cartons(line) * packing.minutes }
 }
 
 fn Home.crews_cartons(self, line: [Thing]) -> Int {

@@ -17,6 +17,15 @@ pub table Service.covers(self, carton: Carton) -> Bool {
   _           | _                 => false
 }
 
+// When the crew packs.
+pub table Timing | label: Str {
+  moving_day     | "On moving day"
+  beforehand     | "Beforehand"
+  whichever      | "Whichever is better"
+}
+
+pub Timing is Json
+
 // The customer needs their clothes until the last morning.
 pub fn waits_for_moving_day(carton: Carton) -> Bool { carton == :wardrobe }
 

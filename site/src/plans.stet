@@ -1,10 +1,11 @@
 // Works out every team that can do the job, and recommends one.
-import ./crew { working_day_minutes }
+import ./crew { Movers, working_day_minutes }
 import ./item { Item }
 import ./job { Job, Team }
 import ./loading { Trip }
+import ./packers { Packers }
 import ./pricing { Price }
-import ./rates { TruckSize }
+import ./rates { Truck, TruckSize }
 import ./room { Room }
 import ./tally
 
@@ -27,6 +28,36 @@ spec fn is_priced(plan: Plan, job: Job) -> Bool {
   crew.smallest <= plan.team.movers <= crew.largest
     and pricing.is_price_of(plan.price, job, truck, plan.team.movers, plan.trips.size)
     and loading.has_no_spare_trip(plan.trips, truck)
+}
+
+// It has a packing day just when the mover's choice calls for one, with the right packers.
+spec fn is_timed(plan: Plan, job: Job) -> Bool {
+  has_packing_day = plan.price.packers is not none
+  if plan.price.packers is some(hired) and not packers.are_right_for(hired, job) { return false }
+  if not packers.has_early_packing(job) { return not has_packing_day }
+  match job.timing {
+    :moving_day => not has_packing_day
+    :beforehand => has_packing_day
+    :whichever => any other: Price { is_other_way(other, plan, job) and beats(plan.price, other) }
+  }
+}
+
+// Whether it's the same team's price with a packing day if the plan has none, or else without.
+spec fn is_other_way(other: Price, plan: Plan, job: Job) -> Bool {
+  is_priced(Plan { ..plan, price: other }, job) and match other.packers {
+    some(hired) => plan.price.packers is none and packers.are_right_for(hired, job)
+    none => plan.price.packers is not none
+  }
+}
+
+// It alone fits in ten hours, or else it's cheaper, or else it's the one with no packing day.
+spec fn beats(chosen: Price, other: Price) -> Bool {
+  if (chosen.minutes.high <= 600) != (other.minutes.high <= 600) {
+    return chosen.minutes.high <= 600
+  }
+
+  chosen.dollars.high < other.dollars.high
+    or (chosen.dollars.high == other.dollars.high and chosen.packers is none)
 }
 
 // Whether there's something to move, and the truck can hold each piece of it.
@@ -82,7 +113,7 @@ pub fn compare(job: Job) -> Comparison? {
   }
 
   claim if result is some(found) {
-    every plan in found.plans { is_priced(plan, job) }
+    every plan in found.plans { is_priced(plan, job) and is_timed(plan, job) }
   }
 
   claim if result is some(found) {
@@ -107,6 +138,7 @@ pub fn compare(job: Job) -> Comparison? {
 fn plans_with(job: Job, size: TruckSize) -> List<Plan> {
   claim every plan in result { is_safe(plan, job) }
   claim every plan in result { is_priced(plan, job) }
+  claim every plan in result { is_timed(plan, job) }
   claim every plan in result {
     plan.team.truck == size and can_do(job, size, plan.team.movers)
   }
@@ -126,20 +158,37 @@ fn plans_with(job: Job, size: TruckSize) -> List<Plan> {
   trips = loading.load(loading.pieces_of(job), truck) else return []
   if trips.is_empty() { return [] }
 
+  hired = packers.hire(job)
   var plans = List<Plan>()
   for movers in crew.needed(job)..=crew.largest {
-    price = pricing.price(job, truck, movers, trips.size)
+    price = timed_price(job, truck, movers, trips.size, hired)
     plans.push(Plan { team: Team { truck: size, movers }, trips, price })
   }
 
   plans
 }
 
-// Whether it's done in one working day, even if that's a slow one.
+// `hired` are the packers who would come, if the packing were done beforehand.
+fn timed_price(job: Job, truck: Truck, movers: Movers, trips: Size, hired: Packers?) -> Price {
+  if hired is none or job.timing == :moving_day { return pricing.price(job, truck, movers, trips) }
+  beforehand = pricing.price(job, truck, movers, trips, packers: hired)
+  if job.timing == :beforehand { return beforehand }
+
+  same_day = pricing.price(job, truck, movers, trips)
+  if is_in_a_day(beforehand) != is_in_a_day(same_day) {
+    return if is_in_a_day(beforehand) { beforehand } else { same_day }
+  }
+
+  if beforehand.dollars.high < same_day.dollars.high { beforehand } else { same_day }
+}
+
+fn is_in_a_day(price: Price) -> Bool { price.minutes.high <= working_day_minutes }
+
+// Whether moving day is one working day, even if that's a slow one.
 pub fn Plan.fits_in_a_day(self) -> Bool {
   claim result == (@price.minutes.high <= 600)
 
-  @price.minutes.high <= working_day_minutes
+  is_in_a_day(@price)
 }
 
 // The cheapest plan that fits in a day, going by the top of its range. If none fits, the quickest.

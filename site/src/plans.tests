@@ -2,7 +2,7 @@ import ./catalog { Kind }
 import ./fixtures { job_with, statue }
 import ./item { Item }
 import ./job { Access }
-import ./model { Home, Offer, Sort, Thing }
+import ./model { Copies, Home, Offer, Shift, Sort, Thing }
 import ./rates { Rates, Truck }
 import ./sample
 
@@ -73,11 +73,33 @@ fn offered(job: Job) -> List<Offer> {
     trips: plan.trips.size,
     minutes: [plan.price.minutes.low, plan.price.minutes.high],
     dollars: [plan.price.dollars.low, plan.price.dollars.high],
+    early: plan.price.packers.map(hired => Shift {
+      packers: hired.count,
+      minutes: [hired.minutes.low, hired.minutes.high],
+      days: hired.days,
+    }),
   })
 }
 
 test "the teams, trips, hours and prices are those of a plain model" (home: Home) {
   expect home.offers() == offered(home.job())
+}
+
+type Cupboards = Int where 0 <= it <= 8
+
+// Few generated homes have enough to pack for a third packer, let alone a second day.
+test "and so are those of a home with a great deal to pack" (home: Home, sixes: Cupboards) {
+  dishes = Thing {
+    sort: :dishes,
+    floor: :second,
+    fullness: :crammed,
+    is_taken_apart: false,
+    stays: false,
+  }
+
+  batches = home.batches[..min(home.batches.size, 8)] + List.filled(sixes, (Copies(6), dishes))
+  large = Home { ..home, batches, crew_packs: :everything }
+  expect large.offers() == offered(large.job())
 }
 
 test "each thing in the catalog is quoted by its own figures" {
@@ -145,4 +167,18 @@ test "the large truck's load is spread too" {
   // The sofas alone would fill one trip, and the books are 40 lb too heavy for another.
   job = job_with(List.filled(32, Kind.sofa) + List.filled(251, Kind.books))
   expect volumes(job, :large) == [1052, 1050]
+}
+
+test "packing is left for moving day when a packing day would cost just the same" {
+  var job = Job {
+    ..job_with(List.filled(10, :dishes)),
+    preferred: Team { truck: :large, movers: 2 },
+  }
+
+  same_day = compared(Job { ..job, timing: :moving_day }).quoted.price
+  beforehand = compared(Job { ..job, timing: :beforehand }).quoted.price
+  job.rates.packing_day += same_day.dollars.high - beforehand.dollars.high
+  expect compared(job).quoted.price == same_day
+  job.rates.packing_day -= 1
+  expect compared(job).quoted.price.packers is not none
 }

@@ -36,7 +36,9 @@ pub view Route() {
         >
           for choice in Service.all { <option value={choice.name}>{choice.label}</option> }
         </select>
-        <small>"Breakables are the dish and picture cartons. A room can have its own choice, beside its list."</small>
+        <small>
+          "Breakables are the dish and picture cartons. A room can have its own choice, beside its list."
+        </small>
       </label>
       <label>
         <input

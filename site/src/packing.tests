@@ -1,6 +1,11 @@
 // Who packs and when, as the mover and the customer see it.
 import test_tabs { BrowserTab, css, open_tab }
-import ./steps { choose_for_home, choose_for_room, open_sample, tap, totals }
+import ./catalog { Kind }
+import ./fixtures { job_with }
+import ./steps {
+  choose_for_home, choose_for_room, choose_when, in_estimates, open_sample, pick_team,
+  set_packing_day, store_job, tap, totals,
+}
 
 with test_tabs
 
@@ -33,6 +38,9 @@ test "a room keeps its own choice when the home's changes, until that's taken ba
     == ["599 cu ft (100%)", "172 cu ft (29%)"]
   choose_for_room(tab, "Kitchen", "Same as the home (Nothing)")
   expect price(tab) == "$1,574 – $1,910"
+  choose_when(tab, "Beforehand")
+  expect price(tab) == "$1,574 – $1,910" and tab.count(css(".packing-day")) == 0
+  choose_when(tab, "On moving day")
   choose_for_home(tab, "Everything")
   expect price(tab) == "$2,265 – $2,744"
 }
@@ -97,6 +105,89 @@ test "the spreadsheet says who packs each line that has cartons" {
   expect rows.has("Living room,Sofa,1,0,0,50,180,")
 }
 
+fn timing(tab: BrowserTab) -> List<Text> {
+  tab.click("Truck & crew")
+  tab.texts(css(".when [aria-pressed=true]"))
+}
+
+// The truck, the movers, moving day's hours and the whole price, as the running totals give them.
+fn quoted(tab: BrowserTab) -> List<Text> { tab.texts(css(".totals .team dt")) + totals(tab)[4..] }
+
+fn has_packing_day(tab: BrowserTab) -> Bool {
+  tab.is_visible(css(".crew[aria-pressed=true] .packing-day"))
+}
+
+fn has_packers(tab: BrowserTab, words: Str) -> Bool { tab.has_text(css(".when"), "takes {words}") }
+
+fn open_with(things: [(Size, Kind)]) -> BrowserTab {
+  tab = open_tab("/")
+  store_job(tab, job_with(things.flat_map(((count, kind)) => List.filled(count, kind))))
+  tab.click("Truck & crew")
+  tab
+}
+
+test "the sample has a packing day only if it's asked for, or cheap enough" {
+  tab = open_sample()
+  expect timing(tab) == ["Whichever is better"] and not has_packing_day(tab)
+  expect quoted(tab) == ["Small truck", "4 movers", "7½ – 9½ h", "$2,265 – $2,744"]
+
+  tab.click("Beforehand")
+  expect quoted(tab) == ["Small truck", "4 movers", "6 – 7½ h", "$2,356 – $2,814"]
+  expect has_packing_day(tab) and has_packers(tab, "2 packers for 3 – 4 h.")
+
+  tab.click("Whichever is better")
+  set_packing_day(tab, 50)
+  expect quoted(tab) == ["Small truck", "4 movers", "6 – 7½ h", "$2,256 – $2,714"]
+}
+
+test "where the time goes counts the packing, whichever day it's on" {
+  // That's 17 × 6, 11 × 10, 8 × 8, 4 × 30 and 8 × 6 minutes.
+  tab = open_sample()
+  choose_when(tab, each("On moving day", "Beforehand"))
+  tab.click("Stairs & route")
+  expect tab.texts(css(".work b"))[1] == "7 h 24 min"
+}
+
+test "a large home gets a packing day, with the mover's pick too" {
+  tab = open_with([(20, :sofa), (30, :dishes)])
+  expect quoted(tab) == ["Large truck", "4 movers", "4¾ – 6½ h", "$3,861 – $4,775"]
+  expect has_packers(tab, "4 packers for 7 – 9½ h.")
+  expect tab.texts(css(".verdict .packing-day")) == ["Packing day"]
+
+  pick_team(tab, "small", 3)
+  expect price(tab) == "$3,958 – $4,845" and has_packing_day(tab)
+  expect tab.has_text(css(".crew[aria-pressed=true]"), "may take over a day")
+
+  tab.click("Drop my pick")
+  tab.click("On moving day")
+  expect quoted(tab) == ["Large truck", "6 movers", "8¾ – 11¾ h", "$4,274 – $5,347"]
+  expect tab.texts(css(".when p")) == ["No plan has a packing day."]
+}
+
+test "more dishes take more packers, and then a second day" {
+  (cupboards, packers, mark, dollars) = each(
+    (16, "2 packers for 7 – 9¾ h.", "Packing day", "$1,610 – $1,942"),
+    (17, "3 packers for 5 – 7 h.", "Packing day", "$1,709 – $2,063"),
+    (43, "6 packers for 7¼ – 10 h.", "Packing day", "$4,230 – $5,219"),
+    (44, "6 packers for 7½ – 10¼ h, over 2 days.", "2 packing days", "$4,465 – $5,481"),
+  )
+  tab = open_with([(cupboards, :dishes)])
+  tab.click("Beforehand")
+  expect has_packers(tab, packers) and price(tab) == dollars
+  expect tab.texts(css(".crew[aria-pressed=true] .packing-day")) == [mark]
+}
+
+test "wardrobe cartons alone don't get a packing day" {
+  tab = open_with([(2, :closet), (1, :dishes)])
+  tab.click("Beforehand")
+  expect has_packers(tab, "2 packers for ¼ – ¾ h.") and price(tab) == "$657 – $722"
+  tab.click("Rooms")
+  tab.click("Cupboard of dishes stays behind")
+  expect timing(tab) == ["Beforehand"] and price(tab) == "$425 – $471"
+  expect tab.texts(css(".when p"))
+    == ["The crew has nothing to pack beforehand, so there's no packing day."]
+}
+
 // What the page stored for the sample when packing was one switch.
 const switched_off: Str = embed "golden/sample_with_switch_off.json"
 
@@ -113,4 +204,24 @@ test "the sample that was saved with the switch opens as that was, at its old pr
   tab = open_stored(switched_off.replace(`"does_crew_pack":false`, "\"does_crew_pack\":{was_on}"))
   tab.click("Stairs & route")
   expect tab.value("The crew packs") == choice and price(tab) == dollars
+  expect timing(tab) == ["On moving day"]
+}
+
+test "a saved estimate keeps its price until the mover chooses, and a new one isn't held to that" {
+  tab = open_stored(
+    `{"open":{"does_crew_pack":true,"rooms":[{"id":1,"name":"Den","kind":"living","floor":"ground",`
+      + `"items":[{"id":1,"article":{"stock":"sofa"},"count":12},`
+      + `{"id":2,"article":{"stock":"books"},"count":88}]}]}}`
+  )
+  expect timing(tab) == ["On moving day"] and price(tab) == "$1,969 – $2,398"
+  tab.click("Whichever is better")
+  tab.reload()
+  expect timing(tab) == ["Whichever is better"] and has_packers(tab, "2 packers")
+  expect quoted(tab)[..2] == ["Small truck", "2 movers"] and price(tab) == "$1,919 – $2,342"
+
+  tab.click("On moving day")
+  choose_for_home(tab, "Nothing")
+  in_estimates(tab, "New estimate")
+  tap(tab, ["Bookcase"])
+  expect timing(tab) == ["Whichever is better"] and cartons(tab)[0] == ["6 book"]
 }

@@ -73,3 +73,8 @@ pub fn set_packing_day(tab: BrowserTab, dollars: Int) {
   tab.type("Packing day, $ a day", "{dollars}")
   tab.click("Save")
 }
+
+pub fn choose_when(tab: BrowserTab, timing: Str) {
+  tab.click("Truck & crew")
+  tab.click(timing)
+}

@@ -22,6 +22,7 @@ type Edit =
   | pick_team
   | choose_for_home
   | choose_for_room
+  | choose_when
   | set_rate(Hourly)
 
 // Opens the step's form, menu or screen, and does all but the last press.
@@ -41,7 +42,7 @@ fn begin(tab: BrowserTab, step: Edit) {
       tab.type("Name", "Den")
     }
     :add_stairs | :choose_for_home => tab.click("Stairs & route")
-    :pick_team => tab.click("Truck & crew")
+    :pick_team | :choose_when => tab.click("Truck & crew")
     :set_rate(dollars) => {
       tab.click("Rates")
       tab.type("Each mover, $ an hour", "{dollars}")
@@ -64,6 +65,7 @@ fn finish(tab: BrowserTab, step: Edit) {
     :pick_team => tab.click(css(".truck-large .crew:last-child"))
     :choose_for_home => tab.type("The crew packs", "Breakables")
     :choose_for_room => tab.type("In this room the crew packs", "Nothing")
+    :choose_when => tab.click("Beforehand")
   }
 }
 

@@ -1,12 +1,12 @@
 .trucks { display: grid; grid-template-columns: minmax(0, 1fr); gap: 1.25rem; max-width: 72rem; margin-inline: auto; }
 
-.verdict { display: grid; grid-column: 1 / -1; justify-items: center; gap: 0.25rem; text-align: center; }
+.verdict, .when { display: grid; grid-column: 1 / -1; justify-items: center; gap: 0.25rem; text-align: center; }
 .verdict, .empty { overflow-wrap: anywhere; }
-.verdict > * { margin: 0; }
+.verdict > *, .when > * { margin: 0; }
 .verdict h2 { font-size: clamp(1.5rem, 4vw, 2.1rem); }
 .pick { display: flex; flex-wrap: wrap; align-items: center; justify-content: center; gap: 0.5rem 1rem; padding-block: 0.4rem; }
 
-h3 { font-family: var(--font-heading); font-size: 1.4rem; }
+.card h3 { font-family: var(--font-heading); font-size: 1.4rem; }
 
 .crews { display: grid; gap: 0.35rem; }
 .crew {

@@ -5,6 +5,7 @@ import ./crew { working_day_minutes }
 import ./job { Team }
 import ./loading
 import ./no_quote { NoQuote }
+import ./packing { Timing }
 import ./plans { Comparison, Plan }
 import ./rates { TruckSize }
 import ./survey
@@ -14,6 +15,7 @@ pub view Trucks() {
   if survey.comparison is some(comparison) {
     <div class="trucks">
       <Verdict comparison={comparison}/>
+      <When comparison={comparison}/>
       for size in TruckSize.all { <TruckCard size={size} comparison={comparison}/> }
     </div>
   } else {
@@ -28,6 +30,7 @@ view Verdict(comparison: Comparison) {
   <header class="verdict">
     <p class="eyebrow">"Recommended"</p>
     <h2>{wording.plan(best)}</h2>
+    <PackingDays plan={best}/>
     <p class="muted reason">
       if best.fits_in_a_day() {
         "It's the cheapest way to finish in a {day}."
@@ -54,6 +57,40 @@ view Verdict(comparison: Comparison) {
     }
     <Legend rooms={survey.job.rooms}/>
   </header>
+}
+
+view When(comparison: Comparison) {
+  // The packers are the same in every plan that has them.
+  hired = comparison.plans.filter_map(plan => plan.price.packers).first()
+
+  <section class="when">
+    <h3 class="eyebrow">"When the crew packs"</h3>
+    <div class="segmented" role="group" aria-label="When the crew packs">
+      for choice in Timing.all {
+        <button
+          aria-pressed={choice == survey.job.timing}
+          on.click={survey.change(job => job.timing = choice)}
+        >
+          {choice.label}
+        </button>
+      }
+    </div>
+    <p class="muted">
+      if hired is some(packers) {
+        "Packing beforehand takes {wording.packers(packers)}. The hours below are moving day's."
+      } else if survey.total.early_packing == 0 {
+        "The crew has nothing to pack beforehand, so there's no packing day."
+      } else {
+        "No plan has a packing day."
+      }
+    </p>
+  </section>
+}
+
+view PackingDays(plan: Plan) {
+  if plan.price.packers is some(hired) {
+    <span class="badge packing-day">{wording.packing_days(hired.days)}</span>
+  }
 }
 
 view TruckCard(size: TruckSize, comparison: Comparison) {
@@ -106,6 +143,7 @@ view CrewChoice(team: Team, comparison: Comparison) {
       <Hours plan={plan} comparison={comparison}/>
       <span class="cost">
         <b>{wording.money_range(plan.price.dollars)}</b>
+        <PackingDays plan={plan}/>
         if is_recommended { <span class="badge primary">"Recommended"</span> }
       </span>
     } else {

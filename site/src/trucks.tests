@@ -118,6 +118,11 @@ test "each truck shows the trips, crews and prices of a plain model" (home: Home
         high: offer.dollars[1],
       }))
 
+    for offer in offers {
+      mark = css(".truck-{size.name} .crew:nth-child({offer.team.movers - 1}) .packing-day")
+      expect tab.is_visible(mark) == (offer.early is not none)
+    }
+
     if offers.first() is some(offer) {
       expect tab.texts(css(".truck-{size.name} h3"))
         == ["{size.label}, {wording.trips(offer.trips)}"]

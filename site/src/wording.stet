@@ -1,5 +1,6 @@
 // How figures are written, so that they read the same all over the page.
 import ./catalog { Carton }
+import ./packers { Packers }
 import ./plans { Plan }
 import ./pricing { Range }
 
@@ -17,6 +18,13 @@ pub fn trips(count: Int) -> Text { count.with_noun("trip", "trips") }
 
 pub fn plan(chosen: Plan) -> Text {
   "{chosen.team.truck.label}, {trips(chosen.trips.size)}, {chosen.team.movers} movers"
+}
+
+pub fn packing_days(days: Int) -> Text { if days == 1 { "Packing day" } else { "{days} packing days" } }
+
+pub fn packers(hired: Packers) -> Text {
+  days = if hired.days == 1 { "" } else { ", over {hired.days} days" }
+  "{hired.count} packers for {hours_range(hired.minutes)}{days}"
 }
 
 pub fn list(names: [Text]) -> Text {

@@ -49,6 +49,14 @@ fn rows(job: Job, plan: Plan) -> List<Row> {
     price: wording.money(plan.price.road_dollars),
   })
 
+  if plan.price.packers is some(hired) {
+    listed.push(Row {
+      id: "packing",
+      name: wording.packing_days(hired.days),
+      price: wording.money(plan.price.packing_fee),
+    })
+  }
+
   listed.push(tally_row("total", "Total", tally.of_job(job), plan.price.dollars))
   listed
 }

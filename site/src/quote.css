@@ -16,6 +16,7 @@ header p, header h2 { margin: 0.15rem 0; }
 .range { color: var(--primary-text); font: 700 2.2rem var(--font-heading); }
 
 .facts { display: grid; grid-template-columns: repeat(auto-fit, minmax(13rem, 1fr)); gap: 0.75rem; margin: 1.5rem 0; overflow-wrap: anywhere; }
+.facts:has(> :nth-child(4)) { grid-template-columns: repeat(auto-fit, minmax(max(13rem, 40%), 1fr)); }
 .facts > div { display: block; }
 dd { margin: 0.1rem 0 0; }
 

@@ -34,8 +34,17 @@ view Sheet(job: Job, plan: Plan) {
     <dl class="facts">
       <Door label="From" access={job.origin}/>
       <Door label="To" access={job.destination}/>
+      if plan.price.packers is some(hired) {
+        <div>
+          <dt class="eyebrow">{wording.packing_days(hired.days)}</dt>
+          <dd><b>"{hired.count} packers"</b></dd>
+          <dd>{wording.hours_range(hired.minutes)}</dd>
+        </div>
+      }
       <div>
-        <dt class="eyebrow">"The plan"</dt>
+        <dt class="eyebrow">
+          if plan.price.packers is none { "The plan" } else { "Moving day" }
+        </dt>
         <dd><b>{wording.plan(plan)}</b></dd>
         <dd>
           {wording.hours_range(plan.price.minutes)}

@@ -1,5 +1,6 @@
-import test_tabs { css, open_tab }
-import ./steps { add_custom, pick_team, tap }
+import test_tabs { BrowserTab, css, open_tab }
+import ./fixtures { job_with }
+import ./steps { add_custom, choose_when, open_sample, pick_team, store_job, tap }
 
 with test_tabs
 
@@ -11,7 +12,7 @@ test "the quote has a line for each room, and they add up" {
   tap(tab, ["Closet of clothes", "Armoire"])
   tab.click("Armoire stays behind")
   tab.click("Quote")
-  expect tab.texts(css(".charges td")).filter(cell => not cell.is_empty()) == [
+  expect charges(tab) == [
     "Living room", "82 cu ft", "500 lb", "6", "$133 – $174",
     "Bedroom", "52 cu ft", "180 lb", "4", "$124 – $148",
     "Truck and driving", "$177",
@@ -89,4 +90,46 @@ test "the quote names the company, an elevator and a long carry" {
   expect tab.is_visible("Prepared by Swift Movers")
   expect tab.texts(css(".facts dd"))[..2]
     == ["By elevator, 100 ft to the truck", "Street level, 25 ft to the truck"]
+}
+
+fn charges(tab: BrowserTab) -> List<Text> {
+  tab.texts(css(".charges td")).filter(cell => not cell.is_empty())
+}
+
+test "the quote gives both crews, and the packing day's fee on its own line" {
+  tab = open_sample()
+  choose_when(tab, "Beforehand")
+  tab.click("Quote")
+  expect tab.texts(css(".facts dt"))[2..] == ["Packing day", "Moving day"]
+  expect tab.texts(css(".facts dd"))[4..]
+    == ["2 packers", "3 – 4 h", "Small truck, 2 trips, 4 movers", "6 – 7½ h"]
+  expect charges(tab)[5..10] == ["Kitchen", "79 cu ft", "480 lb", "7", "$281 – $355"]
+  expect charges(tab)[30..] == [
+    "Truck and driving", "$569",
+    "Packing day", "$150",
+    "Total", "771 cu ft", "4,217 lb", "48", "$2,356 – $2,814",
+  ]
+  expect tab.has_text(
+    css(".terms"),
+    "The crew and truck are $255 an hour, plus $80 once. "
+      + "The packers are $110 an hour, plus $150 a day. We supply and pack all the cartons. "
+      + "We pack beforehand, on a packing day, except the wardrobe cartons,",
+  )
+
+  choose_when(tab, "On moving day")
+  tab.click("Quote")
+  expect tab.has_text(
+    css(".terms"),
+    "$80 once. We supply and pack all the cartons. We pack on moving day.",
+  )
+  expect tab.texts(css(".facts dt"))[2..] == ["The plan"] and not charges(tab).has("Packing day")
+}
+
+test "two packing days are charged twice" {
+  tab = open_tab("/")
+  store_job(tab, Job { ..job_with(List.filled(44, :dishes)), timing: :beforehand })
+  tab.click("Quote")
+  expect charges(tab)[7..9] == ["2 packing days", "$300"]
+  expect tab.has_text(css(".terms"), "The packers are $330 an hour, plus $150 a day.")
+  expect tab.has_text(css(".terms"), "We pack beforehand, over 2 packing days.")
 }

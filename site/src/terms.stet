@@ -1,6 +1,7 @@
-// The quote's small print: the rates, and who packs what.
+// The quote's small print: the rates, and who packs what and when.
 import ./job { Job }
 import ./manifest
+import ./packers { Packers }
 import ./packing { Party, Service }
 import ./plans { Plan }
 import ./pricing
@@ -8,13 +9,20 @@ import ./room { Room }
 import ./wording
 
 pub fn terms(job: Job, plan: Plan) -> Text {
-  truck = job.rates.truck(plan.team.truck)
-  rate = wording.money(pricing.hourly(job, truck, plan.team.movers))
-  "The crew and truck are {rate} an hour, plus {wording.money(truck.fee)} once. {who_packs(job)} "
+  "{rates(job, plan)} {who_packs(job, plan.price.packers)} "
     + "The range runs from a good day to a slow one, and isn't a fixed price."
 }
 
-fn who_packs(job: Job) -> Text {
+fn rates(job: Job, plan: Plan) -> Text {
+  truck = job.rates.truck(plan.team.truck)
+  rate = wording.money(pricing.hourly(job, truck, plan.team.movers))
+  movers = "The crew and truck are {rate} an hour, plus {wording.money(truck.fee)} once."
+  hired = plan.price.packers else return movers
+  (wage, fee) = (pricing.packers_hourly(job, hired), job.rates.packing_day)
+  "{movers} The packers are {wording.money(wage)} an hour, plus {wording.money(fee)} a day."
+}
+
+fn who_packs(job: Job, hired: Packers?) -> Text {
   (ours, yours) = (rooms_packed_by(job, :crew), rooms_packed_by(job, :customer))
   if ours.is_empty() {
     if yours.is_empty() and job.crew_packs != :nothing { return "There are no cartons to pack." }
@@ -22,13 +30,20 @@ fn who_packs(job: Job) -> Text {
   }
 
   what = if yours.is_empty() { "all the cartons" } else { crews_share(job, ours, yours) }
-  rest = if yours.is_empty() {
-    ""
+  crews = "We supply and pack {what}. {when(job, hired)} "
+    + "Each room's price includes those cartons and their packing."
+  if yours.is_empty() {
+    crews
   } else {
-    " You supply the others, and pack them before moving day."
+    "{crews} You supply the others, and pack them before moving day."
   }
+}
 
-  "We supply and pack {what}. Each room's price includes those cartons and their packing.{rest}"
+fn when(job: Job, hired: Packers?) -> Text {
+  days = hired?.days else return "We pack on moving day."
+  span = if days == 1 { "on a packing day" } else { "over {days} packing days" }
+  if manifest.cartons_needed(job, :crew, :wardrobe) == 0 { return "We pack beforehand, {span}." }
+  "We pack beforehand, {span}, except the wardrobe cartons, which we pack on moving day."
 }
 
 fn rooms_packed_by(job: Job, party: Party) -> List<Room> {

@@ -4,6 +4,7 @@ import widgets/menus
 import ./crew
 import ./drawings { Picture }
 import ./item { Fullness, Item, max_count }
+import ./jump { Jump }
 import ./packing { Service }
 import ./room { Room }
 import ./survey
@@ -13,7 +14,7 @@ import ./wording
 pub view ItemList(room: Room) {
   total = tally.of_room(survey.job, room)
 
-  <section class="found-here card" tabindex="-1" aria-label="In this room">
+  <section id="room-list" class="found-here card" tabindex="-1" aria-label="In this room">
     <header>
       <h3 class="eyebrow">"In this room"</h3>
       <small class="muted">
@@ -31,6 +32,7 @@ pub view ItemList(room: Room) {
       // The latest comes first, where it's in sight.
       for item in room.items.reversed() { <Line item={item} room={room}/> }
     </ul>
+    <Jump to="catalog" label="Back to the tiles" is_down={false}/>
   </section>
 }
 

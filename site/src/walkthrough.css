@@ -1,5 +1,6 @@
 .walkthrough { display: grid; grid-template-columns: minmax(0, 1fr); gap: 1.5rem; align-items: start; }
 .stack { --gap: 0.75rem; }
+.catalog { outline: none; }
 .customer { width: 100%; max-width: none; }
 hgroup { flex: 1; min-width: 0; overflow-wrap: anywhere; }
 

@@ -3,6 +3,7 @@ import icons { Icon }
 import ./binder
 import ./house { House }
 import ./item_list { ItemList }
+import ./jump { Jump }
 import ./room { Room }
 import ./room_dialogs { AddRoom, EditRoom }
 import ./sample
@@ -57,7 +58,7 @@ fn enter(room_id: Int) {
 view Catalog(room: Room) {
   var is_editing = false
 
-  <section id="catalog" class="catalog stack">
+  <section id="catalog" class="catalog stack" tabindex="-1">
     <header class="row">
       <hgroup>
         <h2>{room.name}</h2>
@@ -68,6 +69,7 @@ view Catalog(room: Room) {
       </button>
     </header>
     <Tiles room={room}/>
+    <Jump to="room-list" label="Room's list" is_down={true}/>
   </section>
   if @is_editing { <EditRoom room={room} on.close={@is_editing = false}/> }
 }

@@ -1,5 +1,5 @@
-import test_tabs { css, open_tab }
-import ./steps { tap, totals }
+import test_tabs { BrowserTab, css, open_tab }
+import ./steps { open_sample, tap, totals }
 
 with test_tabs
 
@@ -26,4 +26,27 @@ test "the search covers the whole catalog, and knows other names" {
   tab.type("Search the catalog", "")
   tab.click("Show all")
   expect tab.count(css(".tile")) == 57
+}
+
+// Whether it's on the screen, between the bars along the top and the bottom.
+fn is_in_sight(tab: BrowserTab, target: Str) -> Bool {
+  (box, top) = (tab.bounding_box(target), tab.bounding_box(css(".top")))
+  box.y >= top.y + top.height and box.y + box.height <= tab.bounding_box(css(".totals")).y
+}
+
+test "on a phone, one tap leads from the tiles to the room's list, and another back" {
+  set_time_limit(120s)
+  tab = open_sample()
+  expect not tab.is_visible("Room's list") and not tab.is_visible("Back to the tiles")
+  tab.resize(360, 740)
+  tab.click("Go to Living room")
+  tab.click("Show all")
+  expect is_in_sight(tab, "Room's list") and not is_in_sight(tab, css(".found-here header"))
+
+  tab.click("Room's list")
+  expect is_in_sight(tab, css(".found-here header")) and tab.is_focused(css(".found-here"))
+  expect is_in_sight(tab, "Back to the tiles") and not is_in_sight(tab, "Add Sofa")
+
+  tab.click("Back to the tiles")
+  expect is_in_sight(tab, "Add Sofa") and tab.is_focused(css(".catalog"))
 }

@@ -133,3 +133,11 @@ test "two packing days are charged twice" {
   expect tab.has_text(css(".terms"), "The packers are $330 an hour, plus $150 a day.")
   expect tab.has_text(css(".terms"), "We pack beforehand, over 2 packing days.")
 }
+
+test "nothing of the printed table sticks out past the sheet" {
+  tab = open_sample()
+  tab.click("Quote")
+  tab.resize(720, 960)
+  tab.set_printing(true)
+  expect not tab.overflows_horizontally(css("html"))
+}

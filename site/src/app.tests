@@ -1,6 +1,9 @@
 import test_tabs { css, open_blank_tab, open_tab }
 import ./catalog { Kind }
 import ./job { Job }
+import ./rates { Rates }
+import ./room { Room }
+import ./sample
 import ./steps { add_custom, store_job, tap, totals }
 
 with test_tabs
@@ -96,6 +99,19 @@ test "the longest names fit a phone" {
 
   tab.click("Estimates")
   expect not tab.overflows_horizontally(css("dialog[open]"))
+}
+
+test "a packing day fits a phone, and so do terms that name a room" {
+  set_time_limit(120s)
+  var home = Job { ..sample.home(Rates {}), crew_packs: :nothing, timing: :beforehand }
+  home.rooms[1] = Room { ..home.rooms[1], name: "W".repeat(40), crew_packs: :everything }
+  tab = open_tab("/")
+  tab.resize(360, 740)
+  store_job(tab, home)
+  for shown in [Step.trucks, Step.quote] {
+    tab.click(shown.label)
+    expect tab.has_text(css("main"), "2 packers") and not tab.overflows_horizontally(css("html"))
+  }
 }
 
 test "saved text in which more stay than there are is refused, and the mover is told" {

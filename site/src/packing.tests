@@ -152,7 +152,7 @@ test "a large home gets a packing day, with the mover's pick too" {
   tab = open_with([(20, :sofa), (30, :dishes)])
   expect quoted(tab) == ["Large truck", "4 movers", "4¾ – 6½ h", "$3,861 – $4,775"]
   expect has_packers(tab, "4 packers for 7 – 9½ h.")
-  expect tab.texts(css(".verdict .packing-day")) == ["Packing day"]
+  expect tab.is_visible("Recommended, with packing beforehand")
 
   pick_team(tab, "small", 3)
   expect price(tab) == "$3,958 – $4,845" and has_packing_day(tab)
@@ -161,7 +161,7 @@ test "a large home gets a packing day, with the mover's pick too" {
   tab.click("Drop my pick")
   tab.click("On moving day")
   expect quoted(tab) == ["Large truck", "6 movers", "8¾ – 11¾ h", "$4,274 – $5,347"]
-  expect tab.texts(css(".when p")) == ["No plan has a packing day."]
+  expect tab.texts(css(".when .muted")) == ["No plan has a packing day."]
 }
 
 test "more dishes take more packers, and then a second day" {
@@ -184,7 +184,7 @@ test "wardrobe cartons alone don't get a packing day" {
   tab.click("Rooms")
   tab.click("Cupboard of dishes stays behind")
   expect timing(tab) == ["Beforehand"] and price(tab) == "$425 – $471"
-  expect tab.texts(css(".when p"))
+  expect tab.texts(css(".when .muted"))
     == ["The crew has nothing to pack beforehand, so there's no packing day."]
 }
 

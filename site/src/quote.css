@@ -20,7 +20,7 @@ header p, header h2 { margin: 0.15rem 0; }
 .facts > div { display: block; }
 dd { margin: 0.1rem 0 0; }
 
-.terms { margin-top: 0.75rem; font-size: 0.8rem; }
+.terms { margin-top: 0.75rem; font-size: 0.8rem; overflow-wrap: anywhere; }
 
 @media print {
   .actions { display: none; }

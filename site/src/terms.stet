@@ -31,11 +31,11 @@ fn who_packs(job: Job, hired: Packers?) -> Text {
 
   what = if yours.is_empty() { "all the cartons" } else { crews_share(job, ours, yours) }
   crews = "We supply and pack {what}. {when(job, hired)} "
-    + "Each room's price includes those cartons and their packing."
+    + "Each room's price includes its packing, and the cartons that we supply."
   if yours.is_empty() {
     crews
   } else {
-    "{crews} You supply the others, and pack them before moving day."
+    "{crews} You supply the other cartons, and pack them before moving day."
   }
 }
 

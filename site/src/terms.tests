@@ -9,7 +9,8 @@ test "the terms name the rooms that the crew packs, where that's only some" {
 
   job.crew_packs = :breakables
   expect who_packs(job, none).starts_with("We supply and pack the dish and picture cartons.")
-  expect who_packs(job, none).ends_with("You supply the others, and pack them before moving day.")
+  expect who_packs(job, none)
+    .ends_with("You supply the other cartons, and pack them before moving day.")
 
   job.rooms[0].crew_packs = :everything
   job.rooms[2].crew_packs = :everything

@@ -4,9 +4,12 @@
 .verdict, .empty { overflow-wrap: anywhere; }
 .verdict > *, .when > * { margin: 0; }
 .verdict h2 { font-size: clamp(1.5rem, 4vw, 2.1rem); }
+.verdict .when { margin-block: 0.75rem; }
+.segmented { height: auto; }
+.segmented button { flex: auto; height: auto; padding: 0.25rem clamp(0.35rem, 1vw, 0.75rem); white-space: normal; overflow-wrap: normal; }
 .pick { display: flex; flex-wrap: wrap; align-items: center; justify-content: center; gap: 0.5rem 1rem; padding-block: 0.4rem; }
 
-.card h3 { font-family: var(--font-heading); font-size: 1.4rem; }
+h3 { font-family: var(--font-heading); font-size: 1.4rem; }
 
 .crews { display: grid; gap: 0.35rem; }
 .crew {

@@ -15,7 +15,6 @@ pub view Trucks() {
   if survey.comparison is some(comparison) {
     <div class="trucks">
       <Verdict comparison={comparison}/>
-      <When comparison={comparison}/>
       for size in TruckSize.all { <TruckCard size={size} comparison={comparison}/> }
     </div>
   } else {
@@ -28,9 +27,10 @@ view Verdict(comparison: Comparison) {
   day = "{working_day_minutes / 60}-hour day"
 
   <header class="verdict">
-    <p class="eyebrow">"Recommended"</p>
+    <p class="eyebrow">
+      "Recommended" if best.price.packers is not none { ", with packing beforehand" }
+    </p>
     <h2>{wording.plan(best)}</h2>
-    <PackingDays plan={best}/>
     <p class="muted reason">
       if best.fits_in_a_day() {
         "It's the cheapest way to finish in a {day}."
@@ -55,6 +55,7 @@ view Verdict(comparison: Comparison) {
         </button>
       </p>
     }
+    <When comparison={comparison}/>
     <Legend rooms={survey.job.rooms}/>
   </header>
 }
@@ -63,8 +64,8 @@ view When(comparison: Comparison) {
   // The packers are the same in every plan that has them.
   hired = comparison.plans.filter_map(plan => plan.price.packers).first()
 
-  <section class="when">
-    <h3 class="eyebrow">"When the crew packs"</h3>
+  <div class="when">
+    <p class="eyebrow">"When the crew packs"</p>
     <div class="segmented" role="group" aria-label="When the crew packs">
       for choice in Timing.all {
         <button
@@ -84,13 +85,7 @@ view When(comparison: Comparison) {
         "No plan has a packing day."
       }
     </p>
-  </section>
-}
-
-view PackingDays(plan: Plan) {
-  if plan.price.packers is some(hired) {
-    <span class="badge packing-day">{wording.packing_days(hired.days)}</span>
-  }
+  </div>
 }
 
 view TruckCard(size: TruckSize, comparison: Comparison) {
@@ -143,7 +138,9 @@ view CrewChoice(team: Team, comparison: Comparison) {
       <Hours plan={plan} comparison={comparison}/>
       <span class="cost">
         <b>{wording.money_range(plan.price.dollars)}</b>
-        <PackingDays plan={plan}/>
+        if plan.price.packers is some(hired) {
+          <span class="badge packing-day">{wording.packing_days(hired.days)}</span>
+        }
         if is_recommended { <span class="badge primary">"Recommended"</span> }
       </span>
     } else {

@@ -32,6 +32,12 @@ pub fn hire(job: Job) -> Packers? {
   claim (result is not none) == has_early_packing(job)
   claim if result is some(hired) { are_right_for(hired, job) }
 
+  // The days that are charged have time for all the packing, were that shared perfectly.
+  claim if result is some(hired) {
+    job.rooms.sum(room => tally.room_early_packing(job, room))
+      <= hired.days * 10 * 3600 * hired.count
+  }
+
   var count: Movers = crew.smallest
   var minutes = time_to_pack(job, count)
   if minutes.high == 0 { return none }
@@ -46,6 +52,7 @@ pub fn hire(job: Job) -> Packers? {
 fn time_to_pack(job: Job, count: Movers) -> Range {
   claim result.low == packing_minutes(job, count, good_day)
   claim result.high == packing_minutes(job, count, slow_day)
+  claim job.rooms.sum(room => tally.room_early_packing(job, room)) <= result.high * 60 * count
   claim result.high >= 0 and (result.high > 0) == has_early_packing(job)
 
   var minutes = Range { low: 0, high: 0 }

@@ -17,6 +17,13 @@ pub table Service.covers(self, carton: Carton) -> Bool {
   _           | _                 => false
 }
 
+// The price and its claims both ask `covers`, so here is the rule again.
+claim every carton: Carton {
+  Service.everything.covers(carton)
+    and not Service.nothing.covers(carton)
+    and Service.breakables.covers(carton) == (carton == :dish or carton == :picture)
+}
+
 // When the crew packs.
 pub table Timing | label: Str {
   moving_day     | "On moving day"

@@ -10,6 +10,7 @@ import ./room { Room }
 import ./tally
 
 part staying
+part repacking
 
 pub data Plan { team: Team, trips: List<Trip>, price: Price }
 

@@ -51,7 +51,7 @@ proof fn same_plans(a: Job, b: Job, size: TruckSize) {
     // Both lists run up to the largest crew, and each has the other's smallest.
     prove first.size == second.size
     prove every at in 0..first.size { first[at] == second[at] } by {
-      same_price(a, b, first[at], second[at])
+      same_timed_price(a, b, first[at], second[at])
     }
   }
 }
@@ -95,9 +95,66 @@ proof fn same_crew(a: Job, b: Job) {
   }
 }
 
+proof fn same_timed_price(a: Job, b: Job, first: Plan, second: Plan) {
+  require move_the_same(a, b) and is_priced(first, a) and is_priced(second, b)
+  require first.team == second.team and first.trips.size == second.trips.size
+  require is_timed(first, a) and is_timed(second, b)
+  claim first.price == second.price
+
+  same_packers(a, b)
+
+  // If just one had a packing day, each would be the other way, and so each would beat the other.
+  if (first.price.packers is none) != (second.price.packers is none) {
+    is_the_other_way(a, b, first, second)
+    is_the_other_way(b, a, second, first)
+  }
+
+  same_price(a, b, first, second)
+}
+
+proof fn is_the_other_way(a: Job, b: Job, first: Plan, second: Plan) {
+  require move_the_same(a, b) and is_priced(second, b) and is_timed(second, b)
+  require first.team == second.team and first.trips.size == second.trips.size
+  require (first.price.packers is none) != (second.price.packers is none)
+  claim every other: Price {
+    if is_other_way(other, first, a) { other == second.price }
+  }
+
+  same_packers(a, b)
+  prove every other: Price {
+    if is_other_way(other, first, a) { other == second.price }
+  } by {
+    if is_other_way(other, first, a) { same_price(a, b, Plan { ..first, price: other }, second) }
+  }
+}
+
+proof fn same_packers(a: Job, b: Job) {
+  require move_the_same(a, b)
+  claim packers.has_early_packing(a) == packers.has_early_packing(b)
+  claim every first: Packers {
+    every second: Packers {
+      if packers.are_right_for(first, a) and packers.are_right_for(second, b) { first == second }
+    }
+  }
+
+  prove every at in 0..a.rooms.size {
+    tally.room_early_packing(a, a.rooms[at]) == tally.room_early_packing(b, b.rooms[at])
+  } by {
+    work_is_of_moving_lines(a, a.rooms[at])
+    work_is_of_moving_lines(b, b.rooms[at])
+  }
+
+  prove every count: Movers {
+    every percent: Int {
+      packers.packing_minutes(a, count, percent) == packers.packing_minutes(b, count, percent)
+    }
+  }
+}
+
 proof fn same_price(a: Job, b: Job, first: Plan, second: Plan) {
   require move_the_same(a, b) and is_priced(first, a) and is_priced(second, b)
   require first.team == second.team and first.trips.size == second.trips.size
+  require first.price.packers == second.price.packers
   claim first.price == second.price
 
   prove every at in 0..a.rooms.size { first.price.rooms[at] == second.price.rooms[at] } by {
@@ -111,10 +168,13 @@ proof fn work_is_of_moving_lines(job: Job, room: Room) {
     == moving_lines(room).sum(item => tally.item_handling(item, tally.conditions_in(job, room)))
   claim tally.room_carton_dollars(job, room)
     == moving_lines(room).sum(item => tally.item_carton_dollars(item, job.service_in(room)))
+  claim tally.room_early_packing(job, room)
+    == moving_lines(room).sum(item => tally.item_early_packing(item, job.service_in(room)))
 
   conditions = tally.conditions_in(job, room)
   sum_is_of_moving_lines(room, item => tally.item_handling(item, conditions))
   sum_is_of_moving_lines(room, item => tally.item_carton_dollars(item, job.service_in(room)))
+  sum_is_of_moving_lines(room, item => tally.item_early_packing(item, job.service_in(room)))
 }
 
 proof fn sum_is_of_moving_lines(room: Room, figure: fn(Item) -> Int) {

@@ -138,6 +138,12 @@ pub spec fn room_carton_dollars(job: Job, room: Room) -> Int {
 pub spec fn room_early_packing(job: Job, room: Room) -> Int {
   claim 0 <= result <= room_handling(job, room)
 
+  prove every item in room.items {
+    0
+      <= item_early_packing(item, job.service_in(room))
+      <= item_handling(item, conditions_in(job, room))
+  }
+
   room.items.sum(item => item_early_packing(item, job.service_in(room)))
 }
 
@@ -195,4 +201,23 @@ pub proof fn staying_never_adds(before: Item, after: Item, conditions: Condition
   claim of_item(after, conditions).cartons <= of_item(before, conditions).cartons
   claim of_item(after, conditions).carton_dollars <= of_item(before, conditions).carton_dollars
   claim handling(of_item(after, conditions)) <= handling(of_item(before, conditions))
+}
+
+// A line's cartons are all packed by the customer, who isn't charged, or else all by the crew,
+// once. The crew's could be packed beforehand unless they're wardrobe cartons, and no other work
+// could.
+pub proof fn cartons_are_packed_once(item: Item, conditions: Conditions) {
+  spec load = of_item(item, conditions)
+  spec by_crew = if conditions.crew_packs.covers(item.carton()) { load.cartons } else { 0 }
+  claim load.work.packing == by_crew * item.carton().packing_minutes * 60
+  claim load.carton_dollars == by_crew * item.carton().dollars
+  claim load.early_packing == (if item.carton() == :wardrobe { 0 } else { load.work.packing })
+}
+
+// Who packs has no bearing on what's carried, or on any work but the packing.
+pub proof fn all_cartons_are_carried(item: Item, conditions: Conditions, other: Service) {
+  spec a = of_item(item, conditions)
+  spec b = of_item(item, Conditions { ..conditions, crew_packs: other })
+  claim a.cubic_feet == b.cubic_feet and a.pounds == b.pounds and a.cartons == b.cartons
+  claim a.work == Work { ..b.work, packing: a.work.packing }
 }

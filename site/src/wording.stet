@@ -20,7 +20,9 @@ pub fn plan(chosen: Plan) -> Text {
   "{chosen.team.truck.label}, {trips(chosen.trips.size)}, {chosen.team.movers} movers"
 }
 
-pub fn packing_days(days: Int) -> Text { if days == 1 { "Packing day" } else { "{days} packing days" } }
+pub fn packing_days(days: Int) -> Text {
+  if days == 1 { "Packing day" } else { "{days} packing days" }
+}
 
 pub fn packers(hired: Packers) -> Text {
   days = if hired.days == 1 { "" } else { ", over {hired.days} days" }

@@ -1,5 +1,6 @@
 // Everything that the mover notes down about one move.
 import json { Json }
+import ./crew { Movers }
 import ./item { Article, Item }
 import ./packing { Service, Timing }
 import ./rates { Rates, TruckSize }
@@ -37,6 +38,8 @@ pub data Job {
   drive_minutes: DriveMinutes = 20,
   crew_packs: Service = :everything,
   timing: Timing = :whichever,
+  // The same people pack and move, so this limits both crews.
+  movers_free: Movers = crew.largest,
   // Each job has its own copy, so that a new rate doesn't change a quote that was already given.
   rates: Rates = Rates {},
   // The team that the mover picked in place of the recommended one.

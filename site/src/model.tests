@@ -91,6 +91,8 @@ pub data Thing { sort: Sort, floor: Floor, fullness: Fullness, is_taken_apart: B
 pub type Copies = Int where 1 <= it <= 6
 pub type Batches = List<(Copies, Thing)> where it.size <= 16
 
+pub type Free = Int where 2 <= it <= 6
+
 // A home has one room on each floor.
 pub data Home {
   batches: Batches,
@@ -102,6 +104,7 @@ pub data Home {
   // The rooms that have their own choice. The first for a floor counts.
   own_choices: List<(Floor, Service)> = [],
   timing: Timing = :whichever,
+  free: Free = 6,
   rates: Rates?,
 }
 
@@ -124,6 +127,7 @@ pub fn Home.job(self) -> Job {
     drive_minutes: @drive_minutes,
     crew_packs: @crew_packs,
     timing: @timing,
+    movers_free: @free,
     rates: @rates else Rates {},
   }
 
@@ -167,7 +171,7 @@ pub fn Home.offers(self) -> List<Offer> {
     if load.is_empty() or load.any(piece => not holds(truck, [piece])) { continue }
     trips = truckloads(load, truck).size
     for movers in 2..=6 {
-      if load.any(piece => piece.pounds > 150 * movers) { continue }
+      if movers > @free or load.any(piece => piece.pounds > 150 * movers) { continue }
       team = Team { truck: size, movers }
       same_day = @offer(moving, team, truck, trips, none)
       beforehand = @offer(moving, team, truck, trips, @shift(moving))
@@ -235,10 +239,10 @@ fn Home.shift(self, moving: [List<Thing>]) -> Shift? {
     minutes = [90, 120].map(percent => rooms.sum(seconds => shared(seconds, packers, percent)))
     var days = 1
     while minutes[1] > 600 * days { days += 1 }
-    if days == 1 or packers == 6 { return Shift { packers, minutes, days } }
+    if days == 1 or packers == @free { return Shift { packers, minutes, days } }
   }
 
-  panic("six are always sent")
+  panic("all who are free are always sent")
 }
 
 fn Home.early_seconds(self, line: [Thing]) -> Int {

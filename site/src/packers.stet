@@ -17,12 +17,13 @@ pub spec fn packing_minutes(job: Job, count: Movers, percent: Int) -> Int {
   job.rooms.sum(room => pricing.crew_minutes(tally.room_early_packing(job, room), count, percent))
 }
 
-// Whether they're the fewest who finish in ten hours, or else six, and have the hours that they
-// need.
+// Whether they're the fewest who finish in ten hours, or else all who are free, and have the
+// hours that they need.
 pub spec fn are_right_for(hired: Packers, job: Job) -> Bool {
   hired.minutes.low == packing_minutes(job, hired.count, good_day)
     and hired.minutes.high == packing_minutes(job, hired.count, slow_day)
-    and (hired.minutes.high <= 600 or hired.count == 6)
+    and hired.count <= job.movers_free
+    and (hired.minutes.high <= 600 or hired.count == job.movers_free)
     and every fewer in 2..hired.count { packing_minutes(job, fewer, slow_day) > 600 }
 }
 
@@ -41,7 +42,7 @@ pub fn hire(job: Job) -> Packers? {
   var count: Movers = crew.smallest
   var minutes = time_to_pack(job, count)
   if minutes.high == 0 { return none }
-  while minutes.high > working_day_minutes and count < crew.largest {
+  while minutes.high > working_day_minutes and count < job.movers_free {
     count += 1
     minutes = time_to_pack(job, count)
   }

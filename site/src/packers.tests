@@ -17,6 +17,22 @@ test count_and_days {
   88 => (6, 3)
 }
 
+fn count_and_days_with(movers_free: Movers, cupboards: Size) -> (Int, Int) {
+  job = Job { ..job_with(List.filled(cupboards, :dishes)), movers_free }
+  hired = hire(job) else panic("there's packing to do")
+  (hired.count, hired.days)
+}
+
+test count_and_days_with {
+  2, 16 => (2, 1)
+  2, 17 => (2, 2)
+  2, 44 => (2, 3)
+  3, 30 => (3, 2)
+  4, 30 => (4, 1)
+  5, 30 => (4, 1)
+  5, 43 => (5, 2)
+}
+
 test "two packers may take exactly ten hours, but not a minute more" {
   // A hundred medium cartons are 60,000 seconds, or 600 minutes for two on a slow day.
   hundred = List.filled(100, Kind.odds_and_ends)

@@ -70,7 +70,7 @@ spec fn can_take(job: Job, size: TruckSize) -> Bool {
 }
 
 spec fn can_do(job: Job, size: TruckSize, movers: Int) -> Bool {
-  can_take(job, size) and 2 <= movers <= 6 and crew.can_lift_everything(movers, job)
+  can_take(job, size) and 2 <= movers <= job.movers_free and crew.can_lift_everything(movers, job)
 }
 
 spec fn offers(plans: [Plan], size: TruckSize, movers: Int) -> Bool {
@@ -95,9 +95,11 @@ pub data Comparison {
   quoted: Plan,
 }
 
-// Returns none if nothing is moving, or if something is too much for every crew or for both trucks.
+// Returns none if nothing is moving, or if something is too much for all the movers who are free
+// or for both trucks.
 pub fn compare(job: Job) -> Comparison? {
-  claim (result is not none) == (can_do(job, :large, 6) or can_do(job, :small, 6))
+  claim (result is not none)
+    == (can_do(job, :large, job.movers_free) or can_do(job, :small, job.movers_free))
   claim if result is some(found) {
     is_safe(found.recommended, job)
       and is_safe(found.quoted, job)
@@ -150,7 +152,7 @@ fn plans_with(job: Job, size: TruckSize) -> List<Plan> {
 
   // With the claims above, this leaves just one answer, which staying.stet relies on.
   claim every at, plan in result {
-    plan.team.movers == crew.largest + 1 - result.size + at
+    plan.team.movers == job.movers_free + 1 - result.size + at
       and loading.pieces_of(job) returns _
       and loading.load(loading.pieces_of(job), job.rates.truck(size)) == some(plan.trips)
   }
@@ -161,7 +163,7 @@ fn plans_with(job: Job, size: TruckSize) -> List<Plan> {
 
   hired = packers.hire(job)
   var plans = List<Plan>()
-  for movers in crew.needed(job)..=crew.largest {
+  for movers in crew.needed(job)..=job.movers_free {
     price = timed_price(job, truck, movers, trips.size, hired)
     plans.push(Plan { team: Team { truck: size, movers }, trips, price })
   }

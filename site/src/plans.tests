@@ -22,6 +22,13 @@ test "crews that can't lift the piano aren't offered" {
   expect teams(job_with([:grand_piano])) == ["large 5", "large 6", "small 5", "small 6"]
 }
 
+test "nor are those that are larger than the number free, even if that leaves none" {
+  piano = job_with([:upright_piano])
+  expect teams(Job { ..piano, movers_free: 5 }) == ["large 4", "large 5", "small 4", "small 5"]
+  expect teams(Job { ..piano, movers_free: 4 }) == ["large 4", "small 4"]
+  expect compare(Job { ..piano, movers_free: 3 }) is none
+}
+
 test "repeated trips win around the corner, and the large truck wins across town" {
   house = sample.home(Rates {})
   near = compared(Job { ..house, drive_minutes: 5 }).recommended
@@ -64,6 +71,7 @@ test "the plans are the same as if what stays behind had never been tapped" (job
   }
 
   expect compare(job) == compare(without)
+  expect compare(Job { ..job, movers_free: 6 }) == compare(Job { ..without, movers_free: 6 })
 }
 
 fn offered(job: Job) -> List<Offer> {
@@ -82,7 +90,12 @@ fn offered(job: Job) -> List<Offer> {
 }
 
 test "the teams, trips, hours and prices are those of a plain model" (home: Home) {
-  expect home.offers() == offered(home.job())
+  expect_as_modeled(home)
+}
+
+// With few movers free, many homes have no plan, so each is tried with all six too.
+fn expect_as_modeled(home: Home) {
+  for tried in [home, Home { ..home, free: 6 }] { expect tried.offers() == offered(tried.job()) }
 }
 
 type Cupboards = Int where 0 <= it <= 8
@@ -98,8 +111,7 @@ test "and so are those of a home with a great deal to pack" (home: Home, sixes: 
   }
 
   batches = home.batches[..min(home.batches.size, 8)] + List.filled(sixes, (Copies(6), dishes))
-  large = Home { ..home, batches, crew_packs: :everything }
-  expect large.offers() == offered(large.job())
+  expect_as_modeled(Home { ..home, batches, crew_packs: :everything })
 }
 
 test "each thing in the catalog is quoted by its own figures" {

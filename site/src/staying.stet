@@ -48,7 +48,7 @@ proof fn same_plans(a: Job, b: Job, size: TruckSize) {
     prove if first.size > 0 { offers(second, size, first[0].team.movers) }
     prove if second.size > 0 { offers(first, size, second[0].team.movers) }
 
-    // Both lists run up to the largest crew, and each has the other's smallest.
+    // Both lists run up to the number free, and each has the other's smallest.
     prove first.size == second.size
     prove every at in 0..first.size { first[at] == second[at] } by {
       same_timed_price(a, b, first[at], second[at])

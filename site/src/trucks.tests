@@ -1,4 +1,4 @@
-import test_tabs { css, open_tab }
+import test_tabs { BrowserTab, css, open_tab }
 import ./model { Home }
 import ./pricing { Range }
 import ./steps { add_custom, bar_width, pick_team, store_job, tap, totals }
@@ -104,9 +104,15 @@ test "a pick doesn't change what's recommended" {
 }
 
 test "each truck shows the trips, crews and prices of a plain model" (home: Home) {
-  set_time_limit(180s)
+  set_time_limit(360s)
   tab = open_tab("/")
   tab.click("Truck & crew")
+
+  // With few movers free, many homes have no plan, so each is tried with all six too.
+  for tried in [home, Home { ..home, free: 6 }] { expect_as_modeled(tab, tried) }
+}
+
+fn expect_as_modeled(tab: BrowserTab, home: Home) {
   store_job(tab, home.job())
   for size in TruckSize.all {
     offers = home.offers().filter(offer => offer.team.truck == size)

@@ -1,15 +1,11 @@
 // Who packs and when, as the mover and the customer see it.
 import test_tabs { BrowserTab, css, open_tab }
-import ./catalog { Kind }
-import ./fixtures { job_with }
 import ./steps {
-  choose_for_home, choose_for_room, choose_when, in_estimates, open_sample, pick_team,
-  set_packing_day, store_job, tap, totals,
+  choose_for_home, choose_for_room, choose_when, has_packers, in_estimates, open_sample,
+  open_stored, open_with, pick_team, price, quoted, set_packing_day, tap, totals,
 }
 
 with test_tabs
-
-fn price(tab: BrowserTab) -> Text { totals(tab)[5] }
 
 test "at Breakables, only the dish and picture cartons are charged" {
   tab = open_sample()
@@ -110,20 +106,8 @@ fn timing(tab: BrowserTab) -> List<Text> {
   tab.texts(css(".when [aria-pressed=true]"))
 }
 
-// The truck, the movers, moving day's hours and the whole price, as the running totals give them.
-fn quoted(tab: BrowserTab) -> List<Text> { tab.texts(css(".totals .team dt")) + totals(tab)[4..] }
-
 fn has_packing_day(tab: BrowserTab) -> Bool {
   tab.is_visible(css(".crew[aria-pressed=true] .packing-day"))
-}
-
-fn has_packers(tab: BrowserTab, words: Str) -> Bool { tab.has_text(css(".when"), "takes {words}") }
-
-fn open_with(things: [(Size, Kind)]) -> BrowserTab {
-  tab = open_tab("/")
-  store_job(tab, job_with(things.flat_map(((count, kind)) => List.filled(count, kind))))
-  tab.click("Truck & crew")
-  tab
 }
 
 test "the sample has a packing day only if it's asked for, or cheap enough" {
@@ -190,13 +174,6 @@ test "wardrobe cartons alone don't get a packing day" {
 
 // What the page stored for the sample when packing was one switch.
 const switched_off: Str = embed "golden/sample_with_switch_off.json"
-
-fn open_stored(text: Str) -> BrowserTab {
-  tab = open_tab("/")
-  tab.store(:unsent, "estimates", text)
-  tab.reload()
-  tab
-}
 
 test "the sample that was saved with the switch opens as that was, at its old price" {
   (was_on, choice, dollars) =

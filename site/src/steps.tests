@@ -2,6 +2,8 @@
 import json
 import test_tabs { BrowserTab, css, open_tab }
 import ./binder { Binder }
+import ./catalog { Kind }
+import ./fixtures { job_with }
 import ./job { Job }
 
 // The page hears this as a save in another tab.
@@ -77,4 +79,30 @@ pub fn set_packing_day(tab: BrowserTab, dollars: Int) {
 pub fn choose_when(tab: BrowserTab, timing: Str) {
   tab.click("Truck & crew")
   tab.click(timing)
+}
+
+pub fn set_free(tab: BrowserTab, movers: Int) {
+  tab.click("Truck & crew")
+  tab.click(css(".free button", text: "{movers}"))
+}
+
+pub fn price(tab: BrowserTab) -> Text { totals(tab)[5] }
+
+// The truck, the movers, moving day's hours and the whole price, as the running totals give them.
+pub fn quoted(tab: BrowserTab) -> List<Text> { tab.texts(css(".totals .team dt")) + totals(tab)[4..] }
+
+pub fn has_packers(tab: BrowserTab, words: Str) -> Bool { tab.has_text(css(".when"), "takes {words}") }
+
+pub fn open_with(things: [(Size, Kind)]) -> BrowserTab {
+  tab = open_tab("/")
+  store_job(tab, job_with(things.flat_map(((count, kind)) => List.filled(count, kind))))
+  tab.click("Truck & crew")
+  tab
+}
+
+pub fn open_stored(text: Str) -> BrowserTab {
+  tab = open_tab("/")
+  tab.store(:unsent, "estimates", text)
+  tab.reload()
+  tab
 }

@@ -7,6 +7,9 @@
 .verdict .when { margin-block: 0.75rem; }
 .segmented { height: auto; }
 .segmented button { flex: auto; height: auto; padding: 0.25rem clamp(0.35rem, 1vw, 0.75rem); white-space: normal; overflow-wrap: normal; }
+.free { display: flex; flex-wrap: wrap; align-items: center; justify-content: center; gap: 0.25rem 0.75rem; margin-block-end: 1rem; }
+.free > * { margin: 0; }
+.free button { min-width: 2.75rem; min-height: 2.25rem; }
 .pick { display: flex; flex-wrap: wrap; align-items: center; justify-content: center; gap: 0.5rem 1rem; padding-block: 0.4rem; }
 
 h3 { font-family: var(--font-heading); font-size: 1.4rem; }

@@ -12,6 +12,8 @@ import ./survey
 import ./wording
 
 pub view Trucks() {
+  // With too few free there's no plan, and the choice has to stay in reach then.
+  <MoversFree/>
   if survey.comparison is some(comparison) {
     <div class="trucks">
       <Verdict comparison={comparison}/>
@@ -20,6 +22,22 @@ pub view Trucks() {
   } else {
     <NoQuote job={survey.job}/>
   }
+}
+
+view MoversFree() {
+  <div class="free">
+    <p class="eyebrow">"Movers free"</p>
+    <div class="segmented" role="group" aria-label="Movers free">
+      for count in crew.smallest..=crew.largest {
+        <button
+          aria-pressed={count == survey.job.movers_free}
+          on.click={survey.change(job => job.movers_free = count)}
+        >
+          "{count}"
+        </button>
+      }
+    </div>
+  </div>
 }
 
 view Verdict(comparison: Comparison) {
@@ -143,6 +161,8 @@ view CrewChoice(team: Team, comparison: Comparison) {
         }
         if is_recommended { <span class="badge primary">"Recommended"</span> }
       </span>
+    } else if team.movers > survey.job.movers_free {
+      <span class="refusal">"Not enough movers free"</span>
     } else {
       <span class="refusal">"Too few for the heaviest item"</span>
     }

@@ -1,6 +1,8 @@
 // Planning with only the movers who are free, as the mover and the customer see it.
 import test_tabs { BrowserTab, css }
-import ./steps { has_packers, open_with, price, quoted, set_free }
+import ./steps {
+  add_custom, has_packers, open_sample, open_with, pick_team, price, quoted, set_free, totals,
+}
 
 with test_tabs
 
@@ -82,4 +84,69 @@ test "two who are free pack for as many days as it takes" {
   tab.click("Beforehand")
   set_free(tab, 2)
   expect has_packers(tab, packers) and price(tab) == dollars and fee(tab) == days_fee
+}
+
+test "the reason says how many are free, unless that's all six" {
+  tab = open_large_home()
+  expect tab.texts(css(".reason")) == ["It's the cheapest way to finish in a 10-hour day."]
+  set_free(tab, 5)
+  expect tab.texts(css(".reason"))
+    == ["It's the cheapest way to finish in a 10-hour day. Only 5 movers are free."]
+  tab.click("On moving day")
+  set_free(tab, 2)
+  expect tab.texts(css(".reason")) == [
+    "Nothing is sure to finish in a 10-hour day, and this is the quickest. Only 2 movers are free.",
+  ]
+}
+
+test "a pick of too many isn't used, and holds again once enough are free" {
+  tab = open_sample()
+  pick_team(tab, "large", 6)
+  expect price(tab) == "$2,423 – $2,950"
+  set_free(tab, 5)
+  expect quoted(tab) == ["Small truck", "4 movers", "7½ – 9½ h", "$2,265 – $2,744"]
+  expect tab.texts(css(".pick span")) == [
+    "Your pick of the large truck with 6 movers isn't used until enough are free, "
+      + "so the quote uses the recommended plan.",
+  ]
+
+  set_free(tab, 6)
+  expect price(tab) == "$2,423 – $2,950"
+  expect tab.is_visible("The quote uses your pick: Large truck, 1 trip, 6 movers.")
+}
+
+test "a pick whose truck is too small isn't said to be waiting for movers" {
+  tab = open_with([(1, :sofa)])
+  pick_team(tab, "small", 6)
+  set_free(tab, 5)
+  tab.click("Rooms")
+  add_custom(tab, "Canoe", "700", "90")
+  tab.click("Truck & crew")
+  expect tab.has_text(css(".pick"), "can't do this move any more")
+}
+
+test "if too few are free to lift the piano there's no quote, and the choice stays in reach" {
+  tab = open_sample()
+  set_free(tab, 3)
+  for step in ["Quote", "Truck & crew"] {
+    tab.click(step)
+    expect tab.texts(css(".no-quote h2")) == ["Not enough movers free"]
+    expect tab.has_text(
+      css(".no-quote"),
+      "Upright piano (500 lb) needs at least 4 movers, and only 3 are free.",
+    )
+  }
+
+  expect totals(tab)[3] == "No quote" and free(tab) == "3"
+  set_free(tab, 4)
+  expect price(tab) == "$2,265 – $2,744"
+}
+
+test "what six couldn't lift still needs riggers, however few are free" {
+  tab = open_with([])
+  set_free(tab, 2)
+  expect tab.is_visible("Nothing to move yet")
+  tab.click("Rooms")
+  add_custom(tab, "Lathe", "40", "1200")
+  expect free(tab) == "2" and tab.is_visible("This needs riggers")
 }

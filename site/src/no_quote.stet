@@ -23,6 +23,13 @@ fn explain(job: Job) -> (Text, Text) {
     )
   }
 
+  if crew.needed(job) > job.movers_free and crew.heaviest(job) is some(heavy) {
+    return (
+      "Not enough movers free",
+      "{heavy.name()} ({wording.weight(heavy.pounds())}) needs at least {crew.needed(job)} movers, and only {job.movers_free} are free. Raise Movers free in Truck & crew, or mark it as staying behind to quote the rest.",
+    )
+  }
+
   if loading.misfit(job, job.rates.large) is some(bulky) {
     return (
       "Neither truck will do",

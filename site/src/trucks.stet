@@ -42,6 +42,7 @@ view MoversFree() {
 
 view Verdict(comparison: Comparison) {
   best = comparison.recommended
+  free = survey.job.movers_free
   day = "{working_day_minutes / 60}-hour day"
 
   <header class="verdict">
@@ -55,6 +56,7 @@ view Verdict(comparison: Comparison) {
       } else {
         "Nothing is sure to finish in a {day}, and this is the quickest."
       }
+      if free < crew.largest { " Only {free} movers are free." }
       if crew.needed(survey.job) > crew.smallest and crew.heaviest(survey.job) is some(heavy) {
         " {heavy.name()} ({wording.weight(heavy.pounds())}) needs at least {crew.needed(survey.job)} movers."
       }
@@ -64,6 +66,8 @@ view Verdict(comparison: Comparison) {
         <span>
           if pick == comparison.quoted.team {
             "The quote uses your pick: {wording.plan(comparison.quoted)}."
+          } else if pick.movers > free and comparison.plans.any(plan => plan.team.truck == pick.truck) {
+            "Your pick of the {pick.truck.name} truck with {pick.movers} movers isn't used until enough are free, so the quote uses the recommended plan."
           } else {
             "The team that you picked can't do this move any more, so the quote uses the recommended one."
           }

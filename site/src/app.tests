@@ -4,7 +4,7 @@ import ./job { Job }
 import ./rates { Rates }
 import ./room { Room }
 import ./sample
-import ./steps { add_custom, store_job, tap, totals }
+import ./steps { add_custom, open_sample, pick_team, set_free, store_job, tap, totals }
 
 with test_tabs
 
@@ -112,6 +112,17 @@ test "a packing day fits a phone, and so do terms that name a room" {
     tab.click(shown.label)
     expect tab.has_text(css("main"), "2 packers") and not tab.overflows_horizontally(css("html"))
   }
+}
+
+test "the choice of movers free fits a phone, with a pick that isn't used or with no quote" {
+  set_time_limit(120s)
+  tab = open_sample()
+  tab.resize(360, 740)
+  pick_team(tab, "large", 6)
+  set_free(tab, each(5, 3))
+  expect tab.has_text(css("main"), "Not enough movers free")
+  expect not tab.overflows_horizontally(css("html"))
+    and not tab.overflows_horizontally(css(".free"))
 }
 
 test "saved text in which more stay than there are is refused, and the mover is told" {

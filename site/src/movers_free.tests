@@ -1,7 +1,8 @@
 // Planning with only the movers who are free, as the mover and the customer see it.
-import test_tabs { BrowserTab, css }
+import test_tabs { BrowserTab, css, open_tab }
 import ./steps {
-  add_custom, has_packers, open_sample, open_with, pick_team, price, quoted, set_free, totals,
+  add_custom, has_packers, in_estimates, open_sample, open_stored, open_with, pick_team, price,
+  quoted, set_free, totals,
 }
 
 with test_tabs
@@ -149,4 +150,40 @@ test "what six couldn't lift still needs riggers, however few are free" {
   tab.click("Rooms")
   add_custom(tab, "Lathe", "40", "1200")
   expect free(tab) == "2" and tab.is_visible("This needs riggers")
+}
+
+test "the number belongs to its estimate, and outlasts a reload" {
+  tab = open_large_home()
+  set_free(tab, 3)
+  tab.reload()
+  expect free(tab) == "3" and price(tab) == "$4,002 – $4,921"
+  in_estimates(tab, each("New estimate", "Sample home"))
+  expect free(tab) == "6"
+  in_estimates(tab, "Open Unnamed customer")
+  expect free(tab) == "3" and price(tab) == "$4,002 – $4,921"
+}
+
+test "another tab follows the number" {
+  (tab, other) = (open_large_home(), open_tab("/"))
+  set_free(tab, 3)
+  expect free(other) == "3" and price(other) == "$4,002 – $4,921"
+}
+
+test "a tab that hasn't heard that fewer are free can't get six movers quoted" {
+  (tab, other) = (open_large_home(), open_tab("/", browser: "other"))
+  other.store(:unsent, "estimates", tab.stored(:unsent, "estimates"))
+  set_free(other, 3)
+  tab.store(:unsent, "estimates", other.stored(:unsent, "estimates"), is_heard: false)
+  pick_team(tab, "large", 6)
+  expect free(tab) == "3" and quoted(tab)[1] == "3 movers"
+  expect tab.has_text(css(".pick"), "isn't used until enough are free")
+}
+
+// What the page stored before this choice, for the sample with six movers picked and a packing day.
+const saved_earlier: Str = embed "golden/sample_before_movers_free.json"
+
+test "an estimate that was saved before the choice opens with six free, at its old price" {
+  tab = open_stored(saved_earlier)
+  expect free(tab) == "6"
+  expect quoted(tab) == ["Large truck", "6 movers", "3¾ – 5 h", "$2,465 – $2,958"]
 }

@@ -23,6 +23,7 @@ type Edit =
   | choose_for_home
   | choose_for_room
   | choose_when
+  | choose_free
   | set_rate(Hourly)
 
 // Opens the step's form, menu or screen, and does all but the last press.
@@ -42,7 +43,7 @@ fn begin(tab: BrowserTab, step: Edit) {
       tab.type("Name", "Den")
     }
     :add_stairs | :choose_for_home => tab.click("Stairs & route")
-    :pick_team | :choose_when => tab.click("Truck & crew")
+    :pick_team | :choose_when | :choose_free => tab.click("Truck & crew")
     :set_rate(dollars) => {
       tab.click("Rates")
       tab.type("Each mover, $ an hour", "{dollars}")
@@ -66,6 +67,7 @@ fn finish(tab: BrowserTab, step: Edit) {
     :choose_for_home => tab.type("The crew packs", "Breakables")
     :choose_for_room => tab.type("In this room the crew packs", "Nothing")
     :choose_when => tab.click("Beforehand")
+    :choose_free => tab.click(css(".free button", text: "3"))
   }
 }
 

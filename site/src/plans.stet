@@ -11,6 +11,7 @@ import ./tally
 
 part staying
 part repacking
+part staffing
 
 pub data Plan { team: Team, trips: List<Trip>, price: Price }
 

@@ -89,9 +89,13 @@ pub fn set_free(tab: BrowserTab, movers: Int) {
 pub fn price(tab: BrowserTab) -> Text { totals(tab)[5] }
 
 // The truck, the movers, moving day's hours and the whole price, as the running totals give them.
-pub fn quoted(tab: BrowserTab) -> List<Text> { tab.texts(css(".totals .team dt")) + totals(tab)[4..] }
+pub fn quoted(tab: BrowserTab) -> List<Text> {
+  tab.texts(css(".totals .team dt")) + totals(tab)[4..]
+}
 
-pub fn has_packers(tab: BrowserTab, words: Str) -> Bool { tab.has_text(css(".when"), "takes {words}") }
+pub fn has_packers(tab: BrowserTab, words: Str) -> Bool {
+  tab.has_text(css(".when"), "takes {words}")
+}
 
 pub fn open_with(things: [(Size, Kind)]) -> BrowserTab {
   tab = open_tab("/")

@@ -66,7 +66,8 @@ view Verdict(comparison: Comparison) {
         <span>
           if pick == comparison.quoted.team {
             "The quote uses your pick: {wording.plan(comparison.quoted)}."
-          } else if pick.movers > free and comparison.plans.any(plan => plan.team.truck == pick.truck) {
+          } else if pick.movers > free
+              and comparison.plans.any(plan => plan.team.truck == pick.truck) {
             "Your pick of the {pick.truck.name} truck with {pick.movers} movers isn't used until enough are free, so the quote uses the recommended plan."
           } else {
             "The team that you picked can't do this move any more, so the quote uses the recommended one."

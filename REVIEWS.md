@@ -31,3 +31,40 @@ Worst first. Each is a known limit, follows a ticket's rule, or is a choice that
 5. **Tapping the recommended row drops a pick that's waiting.** In the sample, pick the large truck with 6 movers, choose 5 free, and tap the row that's already highlighted. With 6 free again the quote is $2,265 – $2,744, and not the pick's $2,423 – $2,950. Should that tap keep the pick?
 6. **A refused number isn't explained.** A rate of 62.50 or $70, or an item of 2.5 cubic feet, gets only "This isn't valid." Nothing says that whole numbers are wanted, or what the limits are.
 7. **Two tabs that save in the same instant can lose a tap.** A script that tapped 20 sofas in one tab and 20 rugs in another, both at once, got 19 of each. Taking turns lost none. One person is unlikely to manage it.
+
+## 2027-01-08, at 891f118 (a second look at the same code)
+
+**One bug found,** on a touch screen. There are six more things for the owner to decide, and the seven above are still open.
+
+### The bug
+
+**Scrolling Stairs & route with a finger can change the quote.**
+
+- **Input.** On a touch screen of 390 × 844, tap "See a sample home", and then "Stairs & route". Put a finger in the very middle of the screen, which is on the old home's slider for stairs, and swipe straight up to scroll.
+- **The right answer.** The page scrolls, and the estimate stays at $2,265 – $2,744. The mover entered nothing, and the customer shouldn't be charged for stairs that aren't there.
+- **What it did.** The page scrolled, and the old home went from 0 flights to 10, at **$3,112 – $3,864**. That was saved with no warning, and the customer's quote then read "10 flights", with the large truck and a packing day. The running total does change, and Undo takes the swipe back, until a reload.
+- **How often.** The carries and the drive do it too. A swipe from each of the old home's stairs, its carry and the drive left the sample at $4,063 – $4,888. Of 80 upward swipes that began at even steps down the middle of that screen, 17 changed the price. None of 48 did in Rooms or Truck & crew.
+- It was seen with Chromium's emulated touch, and not on a real phone. A bare slider on an empty page does the same there.
+
+### What was tried
+
+All of it was on the built page, in Chromium, and only what's listed here as a finding went wrong.
+
+- Touch: swipes, quick taps on one tile and on neighbors, repeated + and −, forms on a phone held sideways, and moving a line among 30 rooms.
+- 2,475 random steps, with Undo and Redo. At 243 points along the way, the text and each control's state were compared with a fresh load of what was saved.
+- The keyboard: typing in the middle of a name, composing Japanese, and Ctrl+Z in a field, behind a dialog and after a line has gone. Twenty ways to write a number in Rates.
+- Coming Back to the page after another tab had opened a new estimate, a frozen tab, going offline, and storage that's blocked or is cleared in use.
+- Three other locales and time zones, Hebrew names, two rooms with one name, and large text.
+- Printing from a phone on Letter, A4 and A5, with a room that's longer than a page.
+- Rates of $0 and $10,000, a large truck that's smaller than the small one, and 1,648 trips in a tiny truck, where a tap takes 0.4 s.
+
+### For the owner to decide
+
+Worst first.
+
+1. **A quote's date is the day that it's shown.** The sample, opened again with the clock 40 days on, is dated Feb 17 and not Jan 8. It keeps its own rates, so an old price looks newly given. Should an estimate keep its date?
+2. **Two estimates for one name can't be told apart.** Two for "Smith", at different addresses and with a sofa each, are both listed as "Smith, 3 rooms · 50 cu ft". The question is just "Delete the estimate for Smith?", and deleting can't be undone. Should they show an address?
+3. **The search misses plurals.** "chairs", "sofas", "beds", "boxes" and "book case" all get "The catalog has nothing by that name." So does "mattress".
+4. **A line's + can move from under the finger.** At 360 × 740, add a bookcase and a sofa, go to the room's list, and tap the bookcase's + four times in one spot. It drops 38 px after the first tap, so there are 2 bookcases and not 5. At 320, 375, 390 and 412 px it stayed put.
+5. **Prices can be cut off.** With the browser's text at 24 px on a 390 px phone, the running price runs off the screen, and each crew's hours overlap its price. On A5 paper, a room named `GRANDMOTHER'S_BEDROOM_AND_DRESSING_ROOM` cuts off the top of each price in the table. With spaces in the name, it fits.
+6. **Undo stops after 200 steps,** which README.md doesn't say. Of 210 taps on a rug, 10 can't be undone.

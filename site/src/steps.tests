@@ -1,6 +1,6 @@
 // Steps and questions that the page tests share.
 import json
-import test_tabs { BrowserTab, css, open_tab }
+import test_tabs { BrowserTab, css, open_blank_tab, open_tab }
 import ./binder { Binder }
 import ./catalog { Kind }
 import ./fixtures { job_with }
@@ -56,6 +56,14 @@ pub fn add_shelves(tab: BrowserTab, count: Size, fullness: Str) {
 pub fn open_sample() -> BrowserTab {
   tab = open_tab("/")
   tab.click("See a sample home")
+  tab
+}
+
+pub fn open_phone(width: Int, height: Int) -> BrowserTab {
+  tab = open_blank_tab()
+  tab.add_touch_screen()
+  tab.resize(width, height)
+  tab.visit("/")
   tab
 }
 

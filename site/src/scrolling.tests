@@ -1,6 +1,7 @@
 // Scrolling never changes an estimate.
 import test_tabs { BrowserTab, css }
-import ./steps { open_phone, price }
+import ./fixtures { job_with }
+import ./steps { open_phone, price, store_job }
 
 with test_tabs
 
@@ -39,4 +40,28 @@ test "a swipe from the stairs, a carry or the drive only scrolls" {
   expect tab.is_disabled("Undo") and price(tab) == "$2,265 – $2,744"
   tab.reload()
   expect price(tab) == "$2,265 – $2,744"
+}
+
+// The browser acts on a control by itself, so no claim can cover this. It tries whatever controls
+// there are, including any that's added later.
+test "no swipe from any control, on any step, changes the estimate" {
+  set_time_limit(240s)
+  (tab, page) = (open_phone(390, 844), css(".page"))
+  store_job(tab, job_with([:bookcase, :bookcase, :sofa]))
+  tab.click(each("Rooms", "Stairs & route", "Truck & crew", "Quote"))
+  saved = tab.stored(:unsent, "estimates")
+  top = scrolled(tab)
+  for box in tab.bounding_boxes(css("main :is(input, select, button, [role=slider]):not(.jump)")) {
+    y = top + box.y + box.height / 2.0
+
+    // A thumb seldom goes quite straight.
+    for (across, drift, distance) in [(0.1, 20.0, -60.0), (0.8, -20.0, 60.0)] {
+      x = box.x + across * box.width
+      tab.scroll_by(css(".totals"), 0.0, y - scrolled(tab) - 400.0)
+      tab.finger_down(page, x, y)
+      tab.finger_move(page, x + drift, y + distance)
+      tab.finger_up()
+      expect tab.stored(:unsent, "estimates") == saved and tab.is_disabled("Undo")
+    }
+  }
 }

@@ -1,4 +1,5 @@
 // The second step: the stairs and the carry at each home, and the drive between them.
+import icons { Icon }
 import ./doorway { Doorway }
 import ./job { End, max_carry_feet, max_drive_minutes, max_flights }
 import ./packing { Service }
@@ -15,18 +16,14 @@ pub view Route() {
     <Home title="New home" end={:destination}/>
     <section class="card stack">
       <h2>"The move"</h2>
-      <label>
-        <span>"Drive, one way" <b>{wording.time(job.drive_minutes)}</b></span>
-        <input
-          type="range"
-          aria-label="Drive in minutes"
-          min="0"
-          max={max_drive_minutes}
-          step="5"
-          value={job.drive_minutes}
-          on.input={survey.adjust(it => it.drive_minutes = value)}
-        />
-      </label>
+      <Amount
+        name="Drive in minutes"
+        measure={:drive}
+        amount={job.drive_minutes}
+        on.choose={survey.adjust(it => it.drive_minutes = value)}
+      >
+        "Drive, one way"
+      </Amount>
       <label>
         "The crew packs"
         <select
@@ -70,33 +67,23 @@ view Home(title: Str, end: End) {
       value={access.address}
       on.input={survey.adjust(it => it.access(end).address = copy value)}
     />
-    <label>
-      <span>"Stairs to the front door" <b>{access.flights.with_noun("flight", "flights")}</b></span>
-      <input
-        type="range"
-        aria-label="{title} flights"
-        min="0"
-        max={max_flights}
-        value={access.flights}
-        on.input={survey.adjust(it => it.access(end).flights = value)}
-      />
-    </label>
-    <label>
-      <span>
-        "Carry to the truck"
-        if access.carry_feet > free_carry_feet { <span class="badge warning">"Long carry"</span> }
-        <b>"{access.carry_feet} ft"</b>
-      </span>
-      <input
-        type="range"
-        aria-label="{title} carry in feet"
-        min="0"
-        max={max_carry_feet}
-        step={stretch_feet}
-        value={access.carry_feet}
-        on.input={survey.adjust(it => it.access(end).carry_feet = value)}
-      />
-    </label>
+    <Amount
+      name="{title} flights"
+      measure={:stairs}
+      amount={access.flights}
+      on.choose={survey.adjust(it => it.access(end).flights = value)}
+    >
+      "Stairs to the front door"
+    </Amount>
+    <Amount
+      name="{title} carry in feet"
+      measure={:carry}
+      amount={access.carry_feet}
+      on.choose={survey.adjust(it => it.access(end).carry_feet = value)}
+    >
+      "Carry to the truck"
+      if access.carry_feet > free_carry_feet { <span class="badge warning">"Long carry"</span> }
+    </Amount>
     <label>
       <input
         type="checkbox"
@@ -109,4 +96,52 @@ view Home(title: Str, end: End) {
       "There's an elevator, which counts as one flight"
     </label>
   </section>
+}
+
+table Measure | step: Int    | most: Int {
+  stairs      | 1            | max_flights
+  carry       | stretch_feet | max_carry_feet
+  drive       | 5            | max_drive_minutes
+}
+
+fn Measure.describe(self, amount: Int) -> Text {
+  match self {
+    :stairs => amount.with_noun("flight", "flights")
+    :carry => "{amount} ft"
+    :drive => wording.time(amount)
+  }
+}
+
+// This isn't a slider, since a browser moves one to any finger that lands on it, even to scroll.
+view Amount(name: Str, measure: Measure, amount: Int, children: view(), on.choose: Int) {
+  // A saved amount may lie between two steps.
+  choices =
+    List.filled_by(measure.most + 1, it => it).filter(it => it % measure.step == 0 or it == amount)
+  less = choices.last_where(it => it < amount)
+  more = choices.first_where(it => it > amount)
+
+  <div class="amount">
+    <span>children()</span>
+    <button
+      class="icon"
+      aria-label="Decrease {name}"
+      disabled={less is none}
+      on.click={on.choose(less else amount)}
+    >
+      <Icon name={icons.minus}/>
+    </button>
+    <select aria-label={name} value={amount} on.change={on.choose(value)}>
+      for choice in choices {
+        <option value="{choice}">{measure.describe(choice)}</option>
+      }
+    </select>
+    <button
+      class="icon"
+      aria-label="Increase {name}"
+      disabled={more is none}
+      on.click={on.choose(more else amount)}
+    >
+      <Icon name={icons.plus}/>
+    </button>
+  </div>
 }

@@ -1,5 +1,6 @@
 import test_tabs { BrowserTab, css, open_tab }
-import ./steps { bar_width, tap, totals }
+import ./job { Job }
+import ./steps { bar_width, store_job, tap, totals }
 
 with test_tabs
 
@@ -57,4 +58,32 @@ test "an hour more on the road costs an hour of the team" {
 test "a bar's length is its share of the work" {
   // Carrying is 3,370 of the armoire's 7,690 seconds.
   expect bar_width(open_with_armoire(), ".work li:first-child .track > span") == "43%"
+}
+
+test "the stairs, a carry and the drive each step through all their values, and no further" {
+  (name, step, most, words) = each(
+    ("Old home flights", 1, 20, "20 flights"),
+    ("New home carry in feet", 25, 500, "500 ft"),
+    ("Drive in minutes", 5, 240, "4 h"),
+  )
+  tab = open_with_armoire()
+  choices = tab.texts(css("select[aria-label='{name}'] option"))
+  expect choices.size == most / step + 1 and choices.last() == words
+  tab.type(name, "0")
+  expect tab.is_disabled("Decrease {name}")
+  for amount in step..=most by step {
+    tab.click("Increase {name}")
+    expect tab.value(name) == "{amount}"
+  }
+
+  expect tab.is_disabled("Increase {name}")
+}
+
+test "a saved drive that lies between two steps is shown as it is" {
+  tab = open_with_armoire()
+  store_job(tab, Job { drive_minutes: 22 })
+  expect tab.value("Drive in minutes") == "22"
+  (button, minutes) = each(("Decrease", "20"), ("Increase", "25"))
+  tab.click("{button} Drive in minutes")
+  expect tab.value("Drive in minutes") == minutes
 }

@@ -20,6 +20,8 @@ fn open_route() -> BrowserTab {
   tab
 }
 
+fn values(tab: BrowserTab) -> List<Text> { amounts.map(amount => tab.value(amount)) }
+
 fn scrolled(tab: BrowserTab) -> F64 { -tab.bounding_box(css(".page")).y }
 
 test "a swipe from the stairs, a carry or the drive only scrolls" {
@@ -36,7 +38,7 @@ test "a swipe from the stairs, a carry or the drive only scrolls" {
     }
   }
 
-  expect amounts.map(amount => tab.value(amount)) == ["0", "75", "1", "25", "25"]
+  expect values(tab) == ["0", "75", "1", "25", "25"]
   expect tab.is_disabled("Undo") and price(tab) == "$2,265 – $2,744"
   tab.reload()
   expect price(tab) == "$2,265 – $2,744"
@@ -64,4 +66,17 @@ test "no swipe from any control, on any step, changes the estimate" {
       expect tab.stored(:unsent, "estimates") == saved and tab.is_disabled("Undo")
     }
   }
+}
+
+test "the stairs, the carries and the drive can be set by finger, mouse or keyboard" {
+  set_time_limit(120s)
+  tab = open_route()
+  for _ in 0..2 { tab.tap("Increase Old home flights") }
+  expect tab.value("Old home flights") == "2" and price(tab) == "$2,492 – $2,996"
+  for amount in amounts { tab.click("Decrease {amount}") }
+  expect values(tab) == ["1", "50", "0", "0", "20"]
+  for amount in amounts { tab.press_in(amount, "down") }
+  expect values(tab) == ["2", "75", "1", "25", "25"]
+  for amount in amounts { tab.press_in(amount, "end") }
+  expect values(tab) == ["20", "500", "20", "500", "240"]
 }

@@ -94,7 +94,7 @@ pub fn set_free(tab: BrowserTab, movers: Int) {
   tab.click(css(".free button", text: "{movers}"))
 }
 
-pub fn price(tab: BrowserTab) -> Text { totals(tab)[5] }
+pub fn price(tab: BrowserTab) -> Text { tab.texts(css(".totals .price dd"))[0] }
 
 // The truck, the movers, moving day's hours and the whole price, as the running totals give them.
 pub fn quoted(tab: BrowserTab) -> List<Text> {

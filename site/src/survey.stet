@@ -41,7 +41,7 @@ pub fn enter_room(id: Int) { @room_id = id }
 // Changes the open job, as one step for Undo.
 pub fn change(make_change: pure fn(edit Job)) { take_step(it => make_change(edit it.job)) }
 
-// For typing and sliding, where all the changes until `end_gesture` are one step.
+// For typing and stepping, where all the changes until `end_gesture` are one step.
 pub fn adjust(make_change: pure fn(edit Job)) { extend_step(it => make_change(edit it.job)) }
 
 fn take_step(make_change: pure fn(edit Version)) {

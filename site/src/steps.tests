@@ -1,6 +1,6 @@
 // Steps and questions that the page tests share.
 import json
-import test_tabs { BrowserTab, css, open_blank_tab, open_tab }
+import test_tabs { BrowserTab, css, open_blank_tab, open_tab, role }
 import ./binder { Binder }
 import ./catalog { Kind }
 import ./fixtures { job_with }
@@ -118,3 +118,5 @@ pub fn open_stored(text: Str) -> BrowserTab {
   tab.reload()
   tab
 }
+
+pub fn is_warned(tab: BrowserTab) -> Bool { tab.count(role(:alert), showing: "couldn't be saved") == 1 }

@@ -1,7 +1,7 @@
 // Generated sessions, which compare all that's saved, and not only what a step was meant to change.
 import json
 import test_tabs { BrowserTab, css, open_tab, role }
-import ./steps { in_estimates, tap }
+import ./steps { in_estimates, is_warned, tap }
 
 with test_tabs
 
@@ -313,5 +313,55 @@ test "no new line or room has an id that a tab could know for another" (session:
       expect known.has(id) == (step is :undo | :redo)
       known.push(id)
     }
+  }
+}
+
+// Takes the steps in a tab whose storage may be full, and in a twin whose storage never is.
+fn act_with_twin(tab: BrowserTab, twin: BrowserTab, is_full: Bool, take_steps: fn(BrowserTab)) {
+  before = stored(twin)
+  tab.set_storage_full(is_full)
+  take_steps(tab)
+  take_steps(twin)
+  if tab.is_visible("Dismiss") { tab.click("Dismiss") }
+  if stored(tab) != stored(twin) { expect is_warned(tab) }
+  if not is_full and stored(twin) != before {
+    expect stored(tab) == stored(twin) and not is_warned(tab)
+  }
+}
+
+type Sequel = nothing | undo | redo | add_line | start_estimate | reopen | delete
+type Sequels = List<(Sequel, Bool)> where it.size <= 4
+
+fn follow_up(tab: BrowserTab, sequel: Sequel) {
+  tab.click("Rooms")
+  match sequel {
+    :nothing => return
+    :undo => churn(tab, :undo)
+    :redo => churn(tab, :redo)
+    :add_line => churn(tab, :add_line)
+    :start_estimate => in_estimates(tab, "New estimate")
+    :reopen | :delete => {
+      tab.click("Estimates")
+      if sequel == :reopen and tab.is_visible("Open Ada") { return tab.click("Open Ada") }
+      if tab.is_visible("Delete Ada") {
+        tab.click("Delete Ada")
+        tab.click("Delete")
+      }
+
+      tab.click("Close")
+    }
+  }
+}
+
+test "the page warns whenever a reload would lose a change, and not once it's saved" (
+  step: Edit,
+  sequels: Sequels,
+) {
+  set_time_limit(180s)
+  (tab, twin) = (open_binder(55, 56, 57), open_tab("/", browser: "twin"))
+  twin.store(:unsent, "estimates", tab.stored(:unsent, "estimates"))
+  act_with_twin(tab, twin, true, it => perform(it, step))
+  for (sequel, is_full) in sequels {
+    act_with_twin(tab, twin, is_full, it => follow_up(it, sequel))
   }
 }

@@ -2,7 +2,7 @@
 
 .top, main { width: 100%; max-width: var(--page-width); margin: 0 auto; padding: 0.75rem var(--gutter); }
 .top { display: flex; flex-wrap: wrap; align-items: center; justify-content: space-between; gap: 0.5rem; }
-main { flex: 1; padding-bottom: 2rem; }
+main { flex: 1; padding-bottom: 3rem; }
 
 h1 { display: flex; margin: 0; align-items: center; gap: 0.5rem; color: var(--primary-text); font-size: 1.4rem; }
 

@@ -14,6 +14,7 @@ live saved = storage.slot(
   "estimates",
   Binder { open: Job(Rates {}) },
   area: :unsent,
+  shows_notice: false,
   on.outside_change: forget_history(),
 )
 
@@ -25,6 +26,7 @@ pub live job = @saved.value.open
 pub live filed = @saved.value.filed
 pub live usual_rates = @saved.value.rates
 pub live is_unreadable = @saved.is_unreadable
+pub live is_unsaved = @saved.has_failed
 pub live total = tally.of_job(@job)
 pub live comparison = plans.compare(@job)
 pub live can_undo = @history.can_undo()

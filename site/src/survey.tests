@@ -329,13 +329,16 @@ fn act_with_twin(tab: BrowserTab, twin: BrowserTab, is_full: Bool, take_steps: f
   }
 }
 
-type Sequel = nothing | undo | redo | add_line | start_estimate | reopen | delete
+type Sequel = change_nothing | undo | redo | add_line | start_estimate | reopen | delete
 type Sequels = List<(Sequel, Bool)> where it.size <= 4
 
 fn follow_up(tab: BrowserTab, sequel: Sequel) {
   tab.click("Rooms")
   match sequel {
-    :nothing => return
+    :change_nothing => {
+      tab.click("Truck & crew")
+      tab.click(css(".free [aria-pressed=true]"))
+    }
     :undo => churn(tab, :undo)
     :redo => churn(tab, :redo)
     :add_line => churn(tab, :add_line)

@@ -1,5 +1,8 @@
 .totals { position: sticky; bottom: 0; z-index: 5; background: #143c39; color: white; }
 
+/* It lies over the page, so that nothing shifts under a finger when it comes or goes. */
+.unsaved { position: absolute; inset: auto 0 100%; margin: 0; padding: 0.35rem var(--gutter); background: #a3261b; font-size: 0.85rem; line-height: 1.3; text-align: center; }
+
 dl {
   display: flex;
   align-items: center;

@@ -1,9 +1,15 @@
-// The running totals, which stay in sight while the mover works.
+// What stays in sight while the mover works: the running totals, and a warning if a save failed.
 import ./survey
 import ./wording
 
 pub view TotalsBar() {
   <footer class="totals">
+    if survey.is_unsaved {
+      <p class="unsaved" role="alert">
+        <b>"Your latest changes couldn't be saved."</b>
+        " Storage may be full, so don't reload yet."
+      </p>
+    }
     <dl>
       <div><dt>"Volume"</dt><dd>{wording.volume(survey.total.cubic_feet)}</dd></div>
       <div><dt>"Weight"</dt><dd>{wording.weight(survey.total.pounds)}</dd></div>

@@ -1,6 +1,6 @@
 // While a change isn't saved, the page says so.
-import test_tabs { BrowserTab, css, wait }
-import ./steps { in_estimates, is_warned, open_phone, price, tap }
+import test_tabs { BrowserTab, css, open_tab, wait }
+import ./steps { in_estimates, is_warned, open_phone, price, tap, totals }
 
 with test_tabs
 
@@ -21,7 +21,6 @@ test "with storage full, a warning stays in sight until a save succeeds, and isn
   tab.set_storage_full(true)
   in_estimates(tab, "New estimate")
   expect is_warned(tab)
-  if tab.is_visible("Dismiss") { tab.click("Dismiss") }
   tap(tab, ["Sofa", "Sofa"])
   wait(1m)
   expect is_warned(tab) and price(tab) == "$260 – $286" and not tab.is_visible("Dismiss")
@@ -32,6 +31,10 @@ test "with storage full, a warning stays in sight until a save succeeds, and isn
       expect is_warning_in_sight(tab, height)
     }
   }
+
+  tab.click("Rates")
+  expect not tab.bounding_box(css("dialog[open]")).overlaps(tab.bounding_box(css(".unsaved")))
+  tab.press("escape")
 
   tab.set_printing(true)
   expect not is_warned(tab)
@@ -44,4 +47,15 @@ test "with storage full, a warning stays in sight until a save succeeds, and isn
   expect not is_warned(tab)
   tab.reload()
   expect tab.value("Customer") == "Ada" and tab.texts(css(".stepper b")) == ["2"]
+}
+
+test "another tab's save doesn't take away the warning, or the changes that it's about" {
+  (first, second) = (open_tab("/"), open_tab("/"))
+  first.set_storage_full(true)
+  tap(first, ["Sofa"])
+  first.set_storage_full(false)
+  tap(second, ["Rug"])
+  tap(first, ["Sofa"])
+  expect is_warned(first) and totals(first)[0] == "100 cu ft"
+  expect not is_warned(second) and totals(second)[0] == "8 cu ft"
 }

@@ -4,6 +4,7 @@ import ./item { Item }
 import ./job { Job, Team }
 import ./loading { Trip }
 import ./packers { Packers }
+import ./packing { Timing }
 import ./pricing { Price }
 import ./rates { Truck, TruckSize }
 import ./room { Room }
@@ -12,6 +13,7 @@ import ./tally
 part staying
 part repacking
 part staffing
+part reason
 
 pub data Plan { team: Team, trips: List<Trip>, price: Price }
 

@@ -119,4 +119,6 @@ pub fn open_stored(text: Str) -> BrowserTab {
   tab
 }
 
-pub fn is_warned(tab: BrowserTab) -> Bool { tab.count(role(:alert), showing: "couldn't be saved") == 1 }
+pub fn is_warned(tab: BrowserTab) -> Bool {
+  tab.count(role(:alert), showing: "couldn't be saved") == 1
+}

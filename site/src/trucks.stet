@@ -51,10 +51,9 @@ view Verdict(comparison: Comparison) {
     </p>
     <h2>{wording.plan(best)}</h2>
     <p class="muted reason">
-      if best.fits_in_a_day() {
-        "It's the cheapest way to finish in a {day}."
-      } else {
-        "Nothing is sure to finish in a {day}, and this is the quickest."
+      match comparison.reason() {
+        :cheapest => "It's the cheapest way to finish in a {day}."
+        :quickest => "Nothing is sure to finish in a {day}, and this is the quickest."
       }
       if free < crew.largest { " Only {free} movers are free." }
       if crew.needed(survey.job) > crew.smallest and crew.heaviest(survey.job) is some(heavy) {

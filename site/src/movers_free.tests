@@ -96,6 +96,12 @@ test "the reason says how many are free, unless that's all six" {
   tab.click("On moving day")
   set_free(tab, 2)
   expect tab.texts(css(".reason")) == [
+    "This may run past a 10-hour day. Choose Beforehand for a shorter moving day: 8¾ – 11¾ h at $4,081 – $5,037. Only 2 movers are free.",
+  ]
+
+  tab.click("Beforehand")
+  expect quoted(tab)[2..] == ["8¾ – 11¾ h", "$4,081 – $5,037"]
+  expect tab.texts(css(".reason")) == [
     "Nothing is sure to finish in a 10-hour day, and this is the quickest. Only 2 movers are free.",
   ]
 }

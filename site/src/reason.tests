@@ -1,5 +1,6 @@
 // What the mover is told about why a plan is recommended.
 import test_tabs { BrowserTab, css }
+import ./model { Copies, Home, Offer, Sort, Thing }
 import ./steps { choose_when, open_sample, open_with, price, quoted, set_free }
 
 with test_tabs
@@ -47,4 +48,45 @@ test "if nothing fits and packing beforehand is quicker, the reason names it" {
   choose_when(tab, "Beforehand")
   expect said(tab)
     == "Nothing is sure to finish in a 10-hour day, and this is the quickest. Only 2 movers are free."
+}
+
+type Sofas = Int where 0 <= it <= 5
+type Cupboards = Int where 0 <= it <= 5
+
+fn sixes(count: Size, sort: Sort) -> List<(Copies, Thing)> {
+  thing = Thing { sort, floor: :ground, fullness: :full, is_taken_apart: false, stays: false }
+  List.filled(count, (Copies(6), thing))
+}
+
+// A plan is better than those with a higher rank.
+fn rank(offer: Offer) -> (Bool, Int) {
+  if offer.minutes[1] <= 600 { (false, offer.dollars[1]) } else { (true, offer.minutes[1]) }
+}
+
+// The sofas and cupboards bring more homes near ten hours.
+test "the reason is the one that a plain model's plans call for" (
+  home: Home,
+  sofas: Sofas,
+  cupboards: Cupboards,
+) {
+  batches =
+    home.batches[..min(home.batches.size, 6)] + sixes(sofas, :sofa) + sixes(cupboards, :dishes)
+  for timing in Timing.all { expect_reason_as_modeled(Home { ..home, batches, timing }) }
+}
+
+fn expect_reason_as_modeled(home: Home) {
+  mine = home.offers().min_by(rank) else return
+  found = compare(home.job()) else panic("the model has a plan")
+  given = found.reason(home.job())
+  for timing in [Timing.moving_day, Timing.beforehand] {
+    best = Home { ..home, timing }.offers().min_by(rank) else panic("each choice has a plan")
+    if rank(best) >= rank(mine) { continue }
+    :outdone(named, plan) = given else panic("{timing.label} should be named")
+    expect named == timing and plan.team == best.team
+    expect [plan.price.minutes.low, plan.price.minutes.high] == best.minutes
+    expect [plan.price.dollars.low, plan.price.dollars.high] == best.dollars
+    return
+  }
+
+  expect given == if mine.minutes[1] <= 600 { Reason.cheapest } else { Reason.quickest }
 }

@@ -51,9 +51,19 @@ view Verdict(comparison: Comparison) {
     </p>
     <h2>{wording.plan(best)}</h2>
     <p class="muted reason">
-      match comparison.reason() {
+      match comparison.reason(survey.job) {
         :cheapest => "It's the cheapest way to finish in a {day}."
         :quickest => "Nothing is sure to finish in a {day}, and this is the quickest."
+        :outdone(timing, other) => {
+          figures = "{wording.hours_range(other.price.minutes)} at {wording.money_range(other.price.dollars)}"
+          if best.fits_in_a_day() {
+            "This finishes in a {day}. Choose {timing.label} to do so for less: {figures}."
+          } else if other.fits_in_a_day() {
+            "This may run past a {day}. Choose {timing.label} to finish within one: {figures}."
+          } else {
+            "This may run past a {day}. Choose {timing.label} for a shorter moving day: {figures}."
+          }
+        }
       }
       if free < crew.largest { " Only {free} movers are free." }
       if crew.needed(survey.job) > crew.smallest and crew.heaviest(survey.job) is some(heavy) {

@@ -52,12 +52,8 @@ h2 { font-family: var(--font-heading); font-size: 1.7rem; }
 
 .swatch { display: inline-block; flex: none; width: 0.7rem; height: 0.7rem; margin-inline-end: 0.4rem; border-radius: 0.2rem; print-color-adjust: exact; }
 
-/* Toasts, dialogs and focused controls keep clear of the bars along the top and bottom. */
+/* Toasts and focused controls keep clear of the bars along the top and bottom. */
 :root { --warning-height: 0rem; }
 :root:has(.unsaved) { --warning-height: 3rem; }
 .toasts { --toasts-inset: auto 1rem calc(5rem + var(--warning-height)) auto; }
 html { scroll-padding-block: 7rem calc(5rem + var(--warning-height)); }
-
-@media screen {
-  :root:has(.unsaved) dialog { bottom: 6.5rem; max-height: calc(100dvh - 7.5rem); }
-}

@@ -28,6 +28,11 @@ h1 { display: flex; margin: 0; align-items: center; gap: 0.5rem; color: var(--pr
   .top { position: sticky; top: 0; z-index: 5; background: var(--paper); }
 }
 
+/* A dialog leaves the warning about unsaved changes in sight. */
+@media screen {
+  .has-warning :global(dialog) { bottom: 6.5rem; max-height: calc(100dvh - 7.5rem); }
+}
+
 @media print {
   .page { display: block; min-height: 0; background: none; }
   .top { display: none; }

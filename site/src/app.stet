@@ -53,6 +53,7 @@ view Page() {
   <div
     id="page"
     class="page"
+    class.has-warning={survey.is_unsaved}
     on.keydown={press(event)}
     on.pointerdown={survey.end_gesture()}
     on.focusout={survey.end_gesture()}

@@ -58,10 +58,9 @@ view Line(item: Item, room: Room) {
     <span class="thumbnail"><Picture article={item.article}/></span>
     <div class="about">
       <b>{name}</b>
-      if item.moving() > 0 and movers > crew.smallest {
-        <span class="badge warning">"Needs {movers} movers"</span>
+      if movers > crew.smallest {
+        <span class="badge warning if-moving">"Needs {movers} movers"</span>
       }
-      <small class="muted">{describe(item, room)}</small>
     </div>
     <div class="stepper">
       <button
@@ -81,9 +80,10 @@ view Line(item: Item, room: Room) {
         <Icon name={icons.plus}/>
       </button>
     </div>
+    <small class="figures muted">{describe(item, room)}</small>
     <div class="options">
       <Staying item={item} room_id={room.id}/>
-      if item.moving() > 0 { <Handling item={item} room_id={room.id}/> }
+      <div class="handling if-moving"><Handling item={item} room_id={room.id}/></div>
       <MoreMenu item={item} room_id={room.id}/>
     </div>
   </li>
@@ -104,7 +104,7 @@ view Staying(item: Item, room_id: Int) {
   name = item.article.name()
 
   if item.count == 1 {
-    <label class="toggle">
+    <label class="staying toggle">
       <input
         type="checkbox"
         aria-label="{name} stays behind"
@@ -119,6 +119,7 @@ view Staying(item: Item, room_id: Int) {
     </label>
   } else {
     <select
+      class="staying"
       aria-label="{name} stays behind"
       value={item.staying}
       on.change={survey.change_item(room_id, item.id, it => it.leave_behind(value))}

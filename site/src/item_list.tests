@@ -11,7 +11,7 @@ test "a bookcase that stays takes its cartons and its time out of the estimate" 
   tab.click("Take apart Bookcase")
   tab.click("Bookcase stays behind")
   expect totals(tab) == sofa_alone
-  expect tab.texts(css(".about small")) == ["Not in the estimate", "50 cu ft · 180 lb"]
+  expect tab.texts(css(".figures")) == ["Not in the estimate", "50 cu ft · 180 lb"]
   expect tab.count(css(".house .stays")) == 1
 
   // Taking it apart adds 1,200 seconds to the 6,620.
@@ -24,7 +24,7 @@ test "some of a line can stay" {
   tap(tab, ["Bookcase", "Bookcase"])
   tab.click("One more Bookcase")
   tab.type("Bookcase stays behind", "2 stay")
-  expect tab.texts(css(".about small")) == ["32 cu ft · 320 lb · 6 book cartons"]
+  expect tab.texts(css(".figures")) == ["32 cu ft · 320 lb · 6 book cartons"]
   tab.click("One fewer Bookcase")
   expect tab.texts(css(".stepper b")) == ["2"] and totals(tab)[0] == "0 cu ft"
 }
@@ -68,7 +68,7 @@ test "a line's things share their cartons" {
   tab = open_tab("/")
   add_shelves(tab, 10, "Half full")
   expect totals(tab)[..3] == ["10 cu ft", "200 lb", "5"] and totals(tab)[5] == "$241 – $258"
-  expect tab.texts(css(".about small")) == ["10 cu ft · 200 lb · 5 book cartons"]
+  expect tab.texts(css(".figures")) == ["10 cu ft · 200 lb · 5 book cartons"]
   expect tab.texts(css(".found-here header small")) == ["10 cu ft · 200 lb · 5 cartons"]
   tab.type("How full is Shelf of books", "Crammed")
   expect totals(tab)[1..3] == ["600 lb", "15"] and totals(tab)[5] == "$367 – $418"

@@ -44,25 +44,56 @@ pub fn usual_in(room: RoomKind) -> List<Kind> {
   }
 }
 
-// Other words that a mover might search by.
+// Other words that a mover might search by. They include plurals such as "shelves of books", since
+// the search only looks for a plural's ending on the last word.
 table other_names(kind: Kind) -> Str {
   :sofa or :loveseat or :sleeper_sofa => "couch"
-  :television                         => "television"
+  :television                         => "television, TVs and stands"
   :bookcase                           => "bookshelf"
   :refrigerator                       => "fridge"
   :stove                              => "oven, range"
   :washer                             => "washing machine"
-  :armoire or :closet                 => "wardrobe"
-  :dresser                            => "chest of drawers"
+  :king_bed or :queen_bed             => "mattress"
+  :twin_bed or :bunk_bed              => "mattress"
+  :armoire                            => "wardrobe"
+  :closet                             => "wardrobe, closets of clothes"
+  :dresser                            => "chest of drawers, chests of drawers"
   :shelving                           => "shelves"
   :bicycle                            => "bike"
   :rug                                => "carpet"
+  :books                              => "shelves of books"
+  :dishes                             => "cupboards of dishes"
+  :pictures                           => "pictures or mirrors"
   :odds_and_ends                      => "box, carton"
   else                                => ""
 }
 
 pub fn search(typed: Str) -> List<Kind> {
-  Kind.all.filter(kind => text_search.contains("{kind.label}, {other_names(kind)}", typed.trim()))
+  wanted = with_singulars(squeezed(typed))
+  Kind.all.filter(kind => {
+    names = squeezed("{kind.label}, {other_names(kind)}")
+    wanted.any(text => names.contains(text))
+  })
+}
+
+fn squeezed(text: Str) -> Text { text_search.fold(text).words().list().join("") }
+
+// How a plural may end, and how its singular does.
+const endings: List<(Text, Text)> = [
+  ("s", ""), ("ches", "ch"), ("shes", "sh"), ("sses", "ss"), ("xes", "x"), ("ies", "y"),
+  ("ves", "f"),
+]
+
+fn with_singulars(text: Str) -> List<Text> {
+  var forms: List<Text> = [text]
+  for (plural, singular) in endings {
+    stem = text.strip_suffix(plural) else continue
+
+    // One letter is no word, and would find nearly everything.
+    if stem.size + singular.size > 1 { forms.push(stem + singular) }
+  }
+
+  forms
 }
 
 test "everything in the catalog is usual in some room" {

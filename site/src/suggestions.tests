@@ -69,3 +69,9 @@ test "any part of a name finds it, and a space more or less changes nothing" (
     }
   }
 }
+
+test "capitals make no difference to a plural, and the first letters that are typed aren't one" {
+  expect found(" PANTRIES ") == ["Pantry"] and found("TVs") == ["TV and stand"]
+  expect not found("s").has("Rug") and found("as") == ["Bookcase", "Washer"]
+  expect search("").size == Kind.all.size
+}

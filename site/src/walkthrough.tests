@@ -21,6 +21,8 @@ test "the search covers the whole catalog, and knows other names" {
   tab = open_tab("/")
   tab.type("Search the catalog", " Fridge ")
   expect tab.texts(css(".tile span")) == ["Refrigerator"]
+  tab.type("Search the catalog", "book cases")
+  expect tab.texts(css(".tile span")) == ["Bookcase"]
   tab.type("Search the catalog", "harp")
   expect tab.is_visible("The catalog has nothing by that name.")
   tab.type("Search the catalog", "")

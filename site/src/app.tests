@@ -21,6 +21,14 @@ test "Undo and Redo go a tap at a time, by button or by key" {
   expect totals(tab)[0] == "66 cu ft" and tab.is_disabled("Redo")
 }
 
+test "Undo goes back 200 steps" {
+  set_time_limit(120s)
+  tab = open_tab("/")
+  for _ in 0..67 { tap(tab, ["Sofa", "Rug", "Armchair"]) }
+  for _ in 0..200 { tab.click("Undo") }
+  expect tab.is_disabled("Undo") and totals(tab)[0] == "50 cu ft"
+}
+
 test "Undo brings back a room with its furniture" {
   tab = open_tab("/")
   tap(tab, ["Sofa"])

@@ -4,7 +4,9 @@ import ./job { Job }
 import ./rates { Rates }
 import ./room { Room }
 import ./sample
-import ./steps { add_custom, open_sample, pick_team, set_free, store_job, tap, totals }
+import ./steps {
+  add_custom, open_sample, pick_team, set_free, store_job, store_text, stored_text, tap, totals,
+}
 
 with test_tabs
 
@@ -136,8 +138,8 @@ test "the choice of movers free fits a phone, with a pick that isn't used or wit
 test "saved text in which more stay than there are is refused, and the mover is told" {
   tab = open_tab("/")
   tap(tab, ["Sofa"])
-  saved = tab.stored(:unsent, "estimates") else panic("the tap was saved")
-  tab.store(:unsent, "estimates", saved.replace(`"staying":0`, `"staying":2`))
+  saved = stored_text(tab) else panic("the tap was saved")
+  store_text(tab, saved.replace(`"staying":0`, `"staying":2`))
   tab.reload()
   expect tab.is_visible("Your saved estimates couldn't be read.")
   expect totals(tab)[0] == "0 cu ft"

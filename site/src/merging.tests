@@ -1,7 +1,7 @@
 import test_tabs { BrowserTab, open_tab }
 import ./job { Access, Job }
 import ./rates { Rates }
-import ./steps { store_job }
+import ./steps { store_job, store_text, stored_text }
 
 with test_tabs
 
@@ -56,9 +56,9 @@ test "two tabs that change different fields end up as one tab would" {
     fill_in(alone, Field.all.filter(theirs => theirs.form == form and theirs != mine))
   }
 
-  tab.store(:unsent, "estimates", alone.stored(:unsent, "estimates"), is_heard: each(true, false))
+  store_text(tab, stored_text(alone), is_heard: each(true, false))
   fill_in(tab, [mine])
   alone.click(mine.form)
   fill_in(alone, [mine])
-  expect tab.stored(:unsent, "estimates") == alone.stored(:unsent, "estimates")
+  expect stored_text(tab) == stored_text(alone)
 }

@@ -1,8 +1,8 @@
 // Planning with only the movers who are free, as the mover and the customer see it.
 import test_tabs { BrowserTab, css, open_tab }
 import ./steps {
-  add_custom, has_packers, in_estimates, open_sample, open_stored, open_with, pick_team, price,
-  quoted, set_free, totals,
+  act_unheard, add_custom, has_packers, in_estimates, open_sample, open_stored, open_with,
+  pick_team, price, quoted, set_free, totals,
 }
 
 with test_tabs
@@ -176,10 +176,8 @@ test "another tab follows the number" {
 }
 
 test "a tab that hasn't heard that fewer are free can't get six movers quoted" {
-  (tab, other) = (open_large_home(), open_tab("/", browser: "other"))
-  other.store(:unsent, "estimates", tab.stored(:unsent, "estimates"))
-  set_free(other, 3)
-  tab.store(:unsent, "estimates", other.stored(:unsent, "estimates"), is_heard: false)
+  tab = open_large_home()
+  act_unheard(tab, other => set_free(other, 3))
   pick_team(tab, "large", 6)
   expect free(tab) == "3" and quoted(tab)[1] == "3 movers"
   expect tab.has_text(css(".pick"), "isn't used until enough are free")

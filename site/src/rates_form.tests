@@ -1,5 +1,5 @@
 import test_tabs { BrowserTab, css, open_tab }
-import ./steps { in_estimates, set_hourly, set_packing_day, tap, totals }
+import ./steps { in_estimates, set_hourly, set_packing_day, stored_text, tap, totals }
 
 with test_tabs
 
@@ -88,10 +88,10 @@ fn company_and_rate(tab: BrowserTab) -> List<Text> {
 
 test "saving an old estimate's rates untouched changes nothing" {
   tab = open_old_estimate()
-  before = tab.stored(:unsent, "estimates")
+  before = stored_text(tab)
   tab.click("Rates")
   tab.click("Save")
-  expect tab.is_disabled("Undo") and tab.stored(:unsent, "estimates") == before
+  expect tab.is_disabled("Undo") and stored_text(tab) == before
 }
 
 test "a company that's saved on an old estimate reaches new ones, without its old rate" {

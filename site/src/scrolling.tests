@@ -1,7 +1,7 @@
 // Scrolling never changes an estimate.
 import test_tabs { BrowserTab, css }
 import ./fixtures { job_with }
-import ./steps { open_phone, price, store_job }
+import ./steps { open_phone, price, store_job, stored_text }
 
 with test_tabs
 
@@ -51,7 +51,7 @@ test "no swipe from any control, on any step, changes the estimate" {
   (tab, page) = (open_phone(390, 844), css(".page"))
   store_job(tab, job_with([:bookcase, :bookcase, :sofa]))
   tab.click(each("Rooms", "Stairs & route", "Truck & crew", "Quote"))
-  saved = tab.stored(:unsent, "estimates")
+  saved = stored_text(tab)
   top = scrolled(tab)
   for box in tab.bounding_boxes(css("main :is(input, select, button, [role=slider]):not(.jump)")) {
     y = top + box.y + box.height / 2.0
@@ -63,7 +63,7 @@ test "no swipe from any control, on any step, changes the estimate" {
       tab.finger_down(page, x, y)
       tab.finger_move(page, x + drift, y + distance)
       tab.finger_up()
-      expect tab.stored(:unsent, "estimates") == saved and tab.is_disabled("Undo")
+      expect stored_text(tab) == saved and tab.is_disabled("Undo")
     }
   }
 }

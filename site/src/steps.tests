@@ -6,11 +6,6 @@ import ./catalog { Kind }
 import ./fixtures { job_with }
 import ./job { Job }
 
-// The page hears this as a save in another tab.
-pub fn store_job(tab: BrowserTab, job: Job) {
-  tab.store(:unsent, "estimates", json.encode(Binder { open: job }))
-}
-
 pub fn tap(tab: BrowserTab, labels: [Str]) {
   for label in labels { tab.click("Add {label}") }
 }
@@ -112,13 +107,49 @@ pub fn open_with(things: [(Size, Kind)]) -> BrowserTab {
   tab
 }
 
+pub fn is_warned(tab: BrowserTab) -> Bool {
+  tab.count(role(:alert), showing: "couldn't be saved") == 1
+}
+
+// The page's own key is written out again here, so that changing it there fails the tests.
+const storage_key = "estimates"
+
+pub fn stored_text(tab: BrowserTab) -> Text? { tab.stored(:unsent, storage_key) }
+
+pub fn stored(tab: BrowserTab) -> Binder {
+  text = stored_text(tab) else panic("something was saved")
+  json.try_decode<Binder>(text) else panic("what was saved can be read")
+}
+
+// The page takes this for a save in another tab. It hears of one only some time after it's made,
+// and may act in between, which is what `is_heard: false` stands for.
+pub fn store_text(tab: BrowserTab, text: Str?, is_heard: Bool = true) {
+  tab.store(:unsent, storage_key, text, is_heard: is_heard)
+}
+
+pub fn store_binder(tab: BrowserTab, binder: Binder, is_heard: Bool = true) {
+  store_text(tab, json.encode(binder), is_heard: is_heard)
+}
+
+pub fn store_job(tab: BrowserTab, job: Job) { store_binder(tab, Binder { open: job }) }
+
 pub fn open_stored(text: Str) -> BrowserTab {
   tab = open_tab("/")
-  tab.store(:unsent, "estimates", text)
+  store_text(tab, text)
   tab.reload()
   tab
 }
 
-pub fn is_warned(tab: BrowserTab) -> Bool {
-  tab.count(role(:alert), showing: "couldn't be saved") == 1
+// A tab with the same estimates in another browser, so that neither hears of the other's saves.
+pub fn open_copy(tab: BrowserTab) -> BrowserTab {
+  other = open_tab("/", browser: "other")
+  store_text(other, stored_text(tab))
+  other
+}
+
+// Saves the steps that are taken in a copy of this tab, which doesn't hear of them.
+pub fn act_unheard(tab: BrowserTab, take_steps: fn(BrowserTab)) {
+  other = open_copy(tab)
+  take_steps(other)
+  store_text(tab, stored_text(other), is_heard: false)
 }

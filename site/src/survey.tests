@@ -1,7 +1,9 @@
 // Generated sessions, which compare all that's saved, and not only what a step was meant to change.
-import json
 import test_tabs { BrowserTab, css, open_tab, role }
-import ./steps { in_estimates, is_warned, tap }
+import ./steps {
+  act_unheard, in_estimates, is_warned, open_copy, store_binder, store_text, stored, stored_text,
+  tap,
+}
 
 with test_tabs
 
@@ -86,13 +88,8 @@ fn open_binder(bobs: Hourly, adas: Hourly, usual: Hourly) -> BrowserTab {
     rates: Rates { mover_hourly: usual },
   }
 
-  tab.store(:unsent, "estimates", json.encode(both))
+  store_binder(tab, both)
   tab
-}
-
-fn stored(tab: BrowserTab) -> Binder {
-  text = tab.stored(:unsent, "estimates") else panic("something was saved")
-  json.try_decode<Binder>(text) else panic("what was saved can be read")
 }
 
 test "Undo puts back all that a step changed, and Redo does it again" (
@@ -140,7 +137,7 @@ test "no step changes a rate for new estimates, unless the mover changed that fi
 fn save_elsewhere(tab: BrowserTab, is_heard: Bool, make_change: fn(edit Binder)) {
   var newest = stored(tab)
   make_change(edit newest)
-  tab.store(:unsent, "estimates", json.encode(newest), is_heard: is_heard)
+  store_binder(tab, newest, is_heard: is_heard)
 }
 
 test "a room isn't removed from an estimate that another tab has opened meanwhile" {
@@ -202,14 +199,6 @@ test "Undo keeps another tab's work, whenever that's heard of" (
   expect stored(tab).open.drive_minutes == 90
 }
 
-// Saves the steps that are taken in a copy of this tab, which doesn't hear of them.
-fn act_unheard(tab: BrowserTab, take_steps: fn(BrowserTab)) {
-  other = open_tab("/", browser: "other")
-  other.store(:unsent, "estimates", tab.stored(:unsent, "estimates"))
-  take_steps(other)
-  tab.store(:unsent, "estimates", other.stored(:unsent, "estimates"), is_heard: false)
-}
-
 fn perform(tab: BrowserTab, step: Edit) {
   begin(tab, step)
   finish(tab, step)
@@ -251,12 +240,11 @@ test "a step for a room that has gone doesn't reach the garage that came after i
 
 test "a step for a line that was undone doesn't reach the one that came after it" {
   tab = open_binder(55, 55, 55)
-  other = open_tab("/", browser: "other")
   tap(tab, ["Rug"])
-  other.store(:unsent, "estimates", tab.stored(:unsent, "estimates"))
+  other = open_copy(tab)
   tab.click("Undo")
   tap(tab, ["Upright piano"])
-  other.store(:unsent, "estimates", tab.stored(:unsent, "estimates"), is_heard: false)
+  store_text(other, stored_text(tab), is_heard: false)
   other.click(each("Rug stays behind", "One more Rug", "One fewer Rug"))
   expect stored(other) == stored(tab)
 }
@@ -361,8 +349,8 @@ test "the page warns whenever a reload would lose a change, and not once it's sa
   sequels: Sequels,
 ) {
   set_time_limit(180s)
-  (tab, twin) = (open_binder(55, 56, 57), open_tab("/", browser: "twin"))
-  twin.store(:unsent, "estimates", tab.stored(:unsent, "estimates"))
+  tab = open_binder(55, 56, 57)
+  twin = open_copy(tab)
   act_with_twin(tab, twin, true, it => perform(it, step))
   for (sequel, is_full) in sequels {
     act_with_twin(tab, twin, is_full, it => follow_up(it, sequel))

@@ -1,11 +1,12 @@
-import test_tabs { css, open_blank_tab, open_tab }
+import test_tabs { css, open_tab }
 import ./catalog { Kind }
 import ./job { Job }
 import ./rates { Rates }
 import ./room { Room }
 import ./sample
 import ./steps {
-  add_custom, open_sample, pick_team, set_free, store_job, store_text, stored_text, tap, totals,
+  add_custom, in_estimates, open_phone, open_sample, pick_team, set_free, set_rate, store_job,
+  store_text, stored_text, tap, totals,
 }
 
 with test_tabs
@@ -52,12 +53,9 @@ test "the changes to one field are one step" {
 
 test "a rate that was undone doesn't come back in the next estimate" {
   tab = open_tab("/")
-  tab.click("Rates")
-  tab.type("Each mover, $ an hour", "550")
-  tab.click("Save")
+  set_rate(tab, "Each mover, $ an hour", "550")
   tab.click("Undo")
-  tab.click("Estimates")
-  tab.click("New estimate")
+  in_estimates(tab, "New estimate")
   tab.click("Rates")
   expect tab.value("Each mover, $ an hour") == "55"
 }
@@ -67,17 +65,13 @@ test "Undo can't erase another tab's work, or reach into another estimate" {
   tap(first, ["Sofa"])
   tap(second, ["Rug"])
   expect first.is_disabled("Undo") and not second.is_disabled("Undo")
-  second.click("Estimates")
-  second.click("New estimate")
+  in_estimates(second, "New estimate")
   expect second.is_disabled("Undo")
 }
 
 test "every step fits a phone" {
   set_time_limit(120s)
-  tab = open_blank_tab()
-  tab.add_touch_screen()
-  tab.resize(360, 740)
-  tab.visit("/")
+  tab = open_phone(360, 740)
   tab.click("See a sample home")
   for shown in Step.all {
     tab.click(shown.label)
@@ -163,8 +157,7 @@ test "a mansion with the whole catalog in each of 40 rooms prints every room" {
 
 test "random use doesn't break the page" {
   set_time_limit(180s)
-  tab = open_tab("/")
-  tab.click("See a sample home")
+  tab = open_sample()
   tab.click(each("Rooms", "Stairs & route", "Truck & crew", "Rates"))
   tab.run_random_steps(60)
 }

@@ -2,7 +2,7 @@ import test_tabs { css, open_tab }
 import ./catalog { Kind }
 import ./fixtures { job_with }
 import ./job { Job }
-import ./steps { add_custom, store_job, tap, totals }
+import ./steps { add_custom, price, store_job, tap }
 
 with test_tabs
 
@@ -44,5 +44,5 @@ test "twelve sofas and 88 shelves of books are spread over two small trips" {
   expect tab.texts(css(".truck-small figcaption span"))
     == ["388 cu ft (65%)", "2,840 lb (82%)", "388 cu ft (65%)", "2,840 lb (82%)"]
   expect tab.texts(css(".verdict h2")) == ["Small truck, 2 trips, 4 movers"]
-  expect totals(tab)[5] == "$1,969 – $2,398"
+  expect price(tab) == "$1,969 – $2,398"
 }

@@ -1,5 +1,5 @@
 import test_tabs { css, open_tab }
-import ./steps { tap, totals }
+import ./steps { in_estimates, tap, totals }
 
 with test_tabs
 
@@ -8,8 +8,7 @@ test "a new estimate files the old one, which can be opened again" {
   tab.type("Customer", "Ada")
   tap(tab, ["Sofa"])
   tab.click("Stairs & route")
-  tab.click("Estimates")
-  tab.click("New estimate")
+  in_estimates(tab, "New estimate")
   expect tab.value("Customer") == "" and totals(tab)[0] == "0 cu ft"
 
   tab.reload()
@@ -26,10 +25,8 @@ test "a new estimate files the old one, which can be opened again" {
 test "an estimate is deleted only once the mover agrees" {
   tab = open_tab("/")
   tab.type("Customer", "Ada")
-  tab.click("Estimates")
-  tab.click("Sample home")
-  tab.click("Estimates")
-  tab.click("Delete Ada")
+  in_estimates(tab, "Sample home")
+  in_estimates(tab, "Delete Ada")
   tab.click("Cancel")
   tab.click("Delete Ada")
   tab.click("Delete")

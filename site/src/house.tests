@@ -1,5 +1,5 @@
 import test_tabs { css, open_tab }
-import ./steps { tap, totals }
+import ./steps { price, tap, totals }
 
 with test_tabs
 
@@ -30,7 +30,7 @@ test "a room upstairs costs more" {
   tab.type("Floor", "Second floor")
   tab.click("Save")
   expect tab.texts(css(".catalog h2")) == ["Loft"]
-  expect totals(tab)[5] == "$330 – $376"
+  expect price(tab) == "$330 – $376"
 }
 
 test "a blank name isn't saved, and a canceled edit is forgotten" {

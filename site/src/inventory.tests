@@ -1,5 +1,5 @@
 import test_tabs { BrowserTab, css, open_tab }
-import ./steps { add_shelves, tap }
+import ./steps { add_shelves, download_inventory, tap }
 
 with test_tabs
 
@@ -25,8 +25,7 @@ test "the inventory lists what goes, what stays and the cartons of each size" {
 
 test "the download has every line" {
   tab = open_quote()
-  tab.click("Download inventory")
-  expect tab.downloads()[0].text().replace("\"", "").lines()[1..] == [
+  expect download_inventory(tab)[1..] == [
     "Living room,Sofa,0,1,0,0,0,",
     "Living room,Bookcase,2,1,12,64,640,Crew",
     "Bedroom,Armoire,1,0,2,71,310,Crew",
@@ -43,7 +42,5 @@ test "the trucks, the quote and the download all have a line's shared cartons" {
   expect tab.texts(css(".charges td"))[..4] == ["Living room", "10 cu ft", "200 lb", "5"]
   expect tab.texts(css(".cartons li")) == ["5 book"]
   expect tab.texts(css(".inventory li small")) == ["5 book cartons"]
-  tab.click("Download inventory")
-  expect tab.downloads()[0].text().replace("\"", "").lines()[1..]
-    == ["Living room,Shelf of books,10,0,5,10,200,Crew"]
+  expect download_inventory(tab)[1..] == ["Living room,Shelf of books,10,0,5,10,200,Crew"]
 }

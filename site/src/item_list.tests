@@ -1,5 +1,5 @@
 import test_tabs { css, open_tab }
-import ./steps { add_shelves, tap, totals }
+import ./steps { add_shelves, price, tap, totals }
 
 with test_tabs
 
@@ -67,18 +67,18 @@ test "all of a long line can stay, and go again" {
 test "a line's things share their cartons" {
   tab = open_tab("/")
   add_shelves(tab, 10, "Half full")
-  expect totals(tab)[..3] == ["10 cu ft", "200 lb", "5"] and totals(tab)[5] == "$241 – $258"
+  expect totals(tab)[..3] == ["10 cu ft", "200 lb", "5"] and price(tab) == "$241 – $258"
   expect tab.texts(css(".figures")) == ["10 cu ft · 200 lb · 5 book cartons"]
   expect tab.texts(css(".found-here header small")) == ["10 cu ft · 200 lb · 5 cartons"]
   tab.type("How full is Shelf of books", "Crammed")
-  expect totals(tab)[1..3] == ["600 lb", "15"] and totals(tab)[5] == "$367 – $418"
+  expect totals(tab)[1..3] == ["600 lb", "15"] and price(tab) == "$367 – $418"
 }
 
 test "only the things that are moving fill a line's cartons" {
   tab = open_tab("/")
   add_shelves(tab, 10, "Half full")
   tab.type("Shelf of books stays behind", "3 stay")
-  expect totals(tab)[1..3] == ["160 lb", "4"] and totals(tab)[5] == "$229 – $243"
+  expect totals(tab)[1..3] == ["160 lb", "4"] and price(tab) == "$229 – $243"
   tab.type("Shelf of books stays behind", "9 stay")
   expect totals(tab)[2] == "1"
 }
@@ -96,12 +96,12 @@ test "lines don't share cartons" {
 }
 
 test "a treadmill and a patio table each have their own figures" {
-  (name, volume, weight, price) = each(
+  (name, volume, weight, dollars) = each(
     ("Treadmill", "35 cu ft", "250 lb", "$260 – $286"),
     ("Patio table", "25 cu ft", "70 lb", "$197 – $204"),
   )
   tab = open_tab("/")
   tab.click("Show all")
   tap(tab, [name])
-  expect totals(tab)[..2] == [volume, weight] and totals(tab)[5] == price
+  expect totals(tab)[..2] == [volume, weight] and price(tab) == dollars
 }

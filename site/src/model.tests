@@ -91,6 +91,22 @@ pub data Thing { sort: Sort, floor: Floor, fullness: Fullness, is_taken_apart: B
 pub type Copies = Int where 1 <= it <= 6
 pub type Batches = List<(Copies, Thing)> where it.size <= 16
 
+// A thing as it is when it's tapped on the ground floor.
+pub fn Thing.tapped(sort: Sort) -> Thing {
+  Thing {
+    sort,
+    floor: :ground,
+    fullness: :full,
+    is_taken_apart: sort.is_usually_apart,
+    stays: false,
+  }
+}
+
+// That many batches of six.
+pub fn sixes(count: Size, thing: Thing) -> List<(Copies, Thing)> {
+  List.filled(count, (Copies(6), thing))
+}
+
 pub type Free = Int where 2 <= it <= 6
 
 // A home has one room on each floor.

@@ -2,7 +2,7 @@
 import test_tabs { BrowserTab, css, open_tab }
 import ./steps {
   act_unheard, add_custom, has_packers, in_estimates, open_sample, open_stored, open_with,
-  pick_team, price, quoted, set_free, totals,
+  pick_team, price, quoted, set_free,
 }
 
 with test_tabs
@@ -144,7 +144,7 @@ test "if too few are free to lift the piano there's no quote, and the choice sta
     )
   }
 
-  expect totals(tab)[3] == "No quote" and free(tab) == "3"
+  expect price(tab) == "No quote" and free(tab) == "3"
   set_free(tab, 4)
   expect price(tab) == "$2,265 – $2,744"
 }

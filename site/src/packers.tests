@@ -3,27 +3,20 @@ import ./fixtures { job_with }
 
 fn hired_for(kinds: [Kind]) -> Packers { hire(job_with(kinds)) else panic("there's packing to do") }
 
-fn count_and_days(cupboards: Size) -> (Int, Int) {
-  hired = hired_for(List.filled(cupboards, :dishes))
-  (hired.count, hired.days)
-}
-
-test count_and_days {
-  16 => (2, 1)
-  17 => (3, 1)
-  43 => (6, 1)
-  44 => (6, 2)
-  87 => (6, 2)
-  88 => (6, 3)
-}
-
-fn count_and_days_with(movers_free: Movers, cupboards: Size) -> (Int, Int) {
+// How many packers are sent for that many cupboards of dishes, and for how many days.
+fn count_and_days(movers_free: Movers, cupboards: Size) -> (Int, Int) {
   job = Job { ..job_with(List.filled(cupboards, :dishes)), movers_free }
   hired = hire(job) else panic("there's packing to do")
   (hired.count, hired.days)
 }
 
-test count_and_days_with {
+test count_and_days {
+  6, 16 => (2, 1)
+  6, 17 => (3, 1)
+  6, 43 => (6, 1)
+  6, 44 => (6, 2)
+  6, 87 => (6, 2)
+  6, 88 => (6, 3)
   2, 16 => (2, 1)
   2, 17 => (2, 2)
   2, 44 => (2, 3)

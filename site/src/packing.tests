@@ -1,6 +1,9 @@
 // Who packs and when, as the mover and the customer see it.
 import test_tabs { BrowserTab, css, open_tab }
-import ./steps { choose_for_home, choose_for_room, choose_when, has_packers, in_estimates, open_sample, open_stored, open_with, pick_team, price, quoted, set_packing_day, tap, totals }
+import ./steps {
+  choose_for_home, choose_for_room, choose_when, download_inventory, has_packers, in_estimates,
+  open_sample, open_stored, open_with, pick_team, price, quoted, set_rate, tap, totals,
+}
 
 with test_tabs
 
@@ -90,8 +93,7 @@ test "a heading with no cartons is left out" {
 test "the spreadsheet says who packs each line that has cartons" {
   tab = open_with_just_the_kitchen()
   tab.click("Quote")
-  tab.click("Download inventory")
-  rows = tab.downloads()[0].text().replace("\"", "").lines().map(row => Text(row))
+  rows = download_inventory(tab)
   expect rows[0].ends_with(",Pounds,Packed by")
   expect rows.has("Kitchen,Pots and pans,1,0,3,9,90,Crew")
   expect rows.has("Kids' room,Toys,1,0,3,15,75,Customer")
@@ -117,7 +119,7 @@ test "the sample has a packing day only if it's asked for, or cheap enough" {
   expect has_packing_day(tab) and has_packers(tab, "2 packers for 3 – 4 h.")
 
   tab.click("Whichever is better")
-  set_packing_day(tab, 50)
+  set_rate(tab, "Packing day, $ a day", "50")
   expect quoted(tab) == ["Small truck", "4 movers", "6 – 7½ h", "$2,256 – $2,714"]
 }
 

@@ -2,7 +2,7 @@ import ./catalog { Kind }
 import ./fixtures { job_with, statue }
 import ./item { Item }
 import ./job { Access }
-import ./model { Copies, Home, Offer, Shift, Sort, Thing }
+import ./model { Home, Offer, Shift, Sort, Thing, sixes }
 import ./rates { Rates, Truck }
 import ./sample
 
@@ -101,25 +101,17 @@ fn expect_as_modeled(home: Home) {
 type Cupboards = Int where 0 <= it <= 8
 
 // Few generated homes have enough to pack for a third packer, let alone a second day.
-test "and so are those of a home with a great deal to pack" (home: Home, sixes: Cupboards) {
-  dishes = Thing {
-    sort: :dishes,
-    floor: :second,
-    fullness: :crammed,
-    is_taken_apart: false,
-    stays: false,
-  }
-
-  batches = home.batches[..min(home.batches.size, 8)] + List.filled(sixes, (Copies(6), dishes))
+test "and so are those of a home with a great deal to pack" (home: Home, cupboards: Cupboards) {
+  dishes = Thing { ..Thing.tapped(:dishes), floor: :second, fullness: :crammed }
+  batches = home.batches[..min(home.batches.size, 8)] + sixes(cupboards, dishes)
   expect_as_modeled(Home { ..home, batches, crew_packs: :everything })
 }
 
 test "each thing in the catalog is quoted by its own figures" {
   kind = Kind.all[each(0..Kind.all.size)]
   sort = Sort.from_name(kind.name) else panic("the model should have each thing")
-  is_taken_apart = sort.is_usually_apart
   alone = Home {
-    batches: [(1, Thing { sort, floor: :ground, fullness: :full, is_taken_apart, stays: false })],
+    batches: [(1, Thing.tapped(sort))],
     origin: Access {},
     destination: Access {},
     is_new_home_one_level: false,

@@ -1,6 +1,6 @@
 import test_tabs { BrowserTab, css, open_tab }
 import ./fixtures { job_with }
-import ./steps { add_custom, choose_when, open_sample, pick_team, store_job, tap }
+import ./steps { add_custom, choose_when, open_sample, pick_team, set_rate, store_job, tap }
 
 with test_tabs
 
@@ -79,9 +79,7 @@ test "a piano that's tapped in another tab raises the crew on an open quote" {
 test "the quote names the company, an elevator and a long carry" {
   tab = open_tab("/")
   tap(tab, ["Sofa"])
-  tab.click("Rates")
-  tab.type("Company", "Swift Movers")
-  tab.click("Save")
+  set_rate(tab, "Company", "Swift Movers")
   tab.click("Stairs & route")
   tab.type("Old home flights", "4")
   tab.click("Old home has an elevator")

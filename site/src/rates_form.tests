@@ -1,16 +1,22 @@
 import test_tabs { BrowserTab, css, open_tab }
-import ./steps { in_estimates, set_hourly, set_packing_day, stored_text, tap, totals }
+import ./steps { in_estimates, price, set_rate, stored_text, tap, totals, trips }
 
 with test_tabs
+
+// What the form holds in these fields.
+fn rates_shown(tab: BrowserTab, fields: [Str]) -> List<Text> {
+  tab.click("Rates")
+  shown = fields.map(field => tab.value(field))
+  tab.click("Cancel")
+  shown
+}
 
 test "a truck that's given a lower payload isn't overloaded" {
   tab = open_tab("/")
   tap(tab, ["Sofa", "Bookcase", "Rug"])
-  expect totals(tab)[3] == "1 trip"
-  tab.click("Rates")
-  tab.type("Small truck payload in pounds", "539")
-  tab.click("Save")
-  expect tab.is_visible("Small truck") and totals(tab)[3] == "2 trips"
+  expect trips(tab) == "1 trip"
+  set_rate(tab, "Small truck payload in pounds", "539")
+  expect tab.is_visible("Small truck") and trips(tab) == "2 trips"
 }
 
 test "a rate that's blank or wrong isn't saved, and nor is the rest of a canceled form" {
@@ -21,25 +27,20 @@ test "a rate that's blank or wrong isn't saved, and nor is the rest of a cancele
   tab.type("Each mover, $ an hour", each("", "-1", "lots"))
   tab.click("Save")
   tab.click("Cancel")
-  expect totals(tab)[5] == "$310 – $351"
+  expect price(tab) == "$310 – $351"
 }
 
 test "new rates reach new estimates, but not one that was filed" {
   tab = open_tab("/")
   tap(tab, ["Sofa", "Bookcase"])
-  tab.click("Estimates")
-  tab.click("New estimate")
-  tab.click("Rates")
-  tab.type("Small truck $ a move", "100")
-  tab.click("Save")
-  tab.click("Estimates")
-  tab.click("Open Unnamed customer")
-  expect totals(tab)[5] == "$310 – $351"
+  in_estimates(tab, "New estimate")
+  set_rate(tab, "Small truck $ a move", "100")
+  in_estimates(tab, "Open Unnamed customer")
+  expect price(tab) == "$310 – $351"
 
-  tab.click("Estimates")
-  tab.click("New estimate")
+  in_estimates(tab, "New estimate")
   tap(tab, ["Sofa", "Bookcase"])
-  expect totals(tab)[5] == "$330 – $371"
+  expect price(tab) == "$330 – $371"
 }
 
 test "each figure reaches its own truck, and a filed estimate keeps its trucks" {
@@ -53,13 +54,9 @@ test "each figure reaches its own truck, and a filed estimate keeps its trucks" 
   }
 
   tab.click("Save")
-  tab.click("Estimates")
-  tab.click("New estimate")
-  tab.click("Rates")
-  tab.type("Large truck payload in pounds", "7000")
-  tab.click("Save")
-  tab.click("Estimates")
-  tab.click("Open Unnamed customer")
+  in_estimates(tab, "New estimate")
+  set_rate(tab, "Large truck payload in pounds", "7000")
+  in_estimates(tab, "Open Unnamed customer")
   tab.click("Truck & crew")
   expect tab.texts(css(".trucks hgroup p"))
     == ["Holds 1,200 cu ft and 9,000 lb", "Holds 500 cu ft and 3,000 lb"]
@@ -74,16 +71,9 @@ fn open_old_estimate() -> BrowserTab {
   tab = open_tab("/")
   tab.type("Customer", "Ada")
   in_estimates(tab, "New estimate")
-  set_hourly(tab, 70)
+  set_rate(tab, "Each mover, $ an hour", "70")
   in_estimates(tab, "Open Ada")
   tab
-}
-
-fn company_and_rate(tab: BrowserTab) -> List<Text> {
-  tab.click("Rates")
-  shown = ["Company", "Each mover, $ an hour"].map(field => tab.value(field))
-  tab.click("Cancel")
-  shown
 }
 
 test "saving an old estimate's rates untouched changes nothing" {
@@ -100,26 +90,26 @@ test "a company that's saved on an old estimate reaches new ones, without its ol
   expect tab.has_text(css("dialog"), "Only the fields that you change also reach new estimates.")
   tab.type("Company", "Acme")
   tab.click("Save")
-  expect company_and_rate(tab) == ["Acme", "55"]
+  expect rates_shown(tab, ["Company", "Each mover, $ an hour"]) == ["Acme", "55"]
   in_estimates(tab, "New estimate")
-  expect company_and_rate(tab) == ["Acme", "70"]
+  expect rates_shown(tab, ["Company", "Each mover, $ an hour"]) == ["Acme", "70"]
 }
 
 test "a rate that's changed on an old estimate reaches new ones too" {
   tab = open_old_estimate()
-  set_hourly(tab, 60)
-  expect company_and_rate(tab) == ["", "60"]
+  set_rate(tab, "Each mover, $ an hour", "60")
+  expect rates_shown(tab, ["Company", "Each mover, $ an hour"]) == ["", "60"]
   in_estimates(tab, "New estimate")
-  expect company_and_rate(tab) == ["", "60"]
+  expect rates_shown(tab, ["Company", "Each mover, $ an hour"]) == ["", "60"]
 }
 
 test "undoing the rates on an old estimate gives new ones today's rates back" {
   tab = open_old_estimate()
-  set_hourly(tab, 60)
+  set_rate(tab, "Each mover, $ an hour", "60")
   tab.click("Undo")
-  expect company_and_rate(tab) == ["", "55"]
+  expect rates_shown(tab, ["Company", "Each mover, $ an hour"]) == ["", "55"]
   in_estimates(tab, "New estimate")
-  expect company_and_rate(tab) == ["", "70"]
+  expect rates_shown(tab, ["Company", "Each mover, $ an hour"]) == ["", "70"]
 }
 
 test "a form that was left open doesn't take back a payload that another tab has lowered" {
@@ -127,27 +117,18 @@ test "a form that was left open doesn't take back a payload that another tab has
   tap(first, ["Sofa", "Bookcase", "Rug"])
   first.click("Rates")
   first.type("Company", "Swift Movers")
-  second.click("Rates")
-  second.type("Small truck payload in pounds", "539")
-  second.click("Save")
+  set_rate(second, "Small truck payload in pounds", "539")
   first.click("Save")
-  expect totals(first)[1] == "540 lb" and totals(first)[3] == "2 trips"
-}
-
-fn packing_day(tab: BrowserTab) -> Text {
-  tab.click("Rates")
-  shown = tab.value("Packing day, $ a day")
-  tab.click("Cancel")
-  shown
+  expect totals(first)[1] == "540 lb" and trips(first) == "2 trips"
 }
 
 test "the packing day's rate reaches new estimates, but not one that was filed" {
   tab = open_tab("/")
   tab.type("Customer", "Ada")
   in_estimates(tab, "New estimate")
-  set_packing_day(tab, 50)
+  set_rate(tab, "Packing day, $ a day", "50")
   in_estimates(tab, "Open Ada")
-  expect packing_day(tab) == "150"
+  expect rates_shown(tab, ["Packing day, $ a day"]) == ["150"]
   in_estimates(tab, "New estimate")
-  expect packing_day(tab) == "50"
+  expect rates_shown(tab, ["Packing day, $ a day"]) == ["50"]
 }

@@ -1,6 +1,6 @@
 // What the mover is told about why a plan is recommended.
 import test_tabs { BrowserTab, css }
-import ./model { Copies, Home, Offer, Sort, Thing }
+import ./model { Home, Offer, Thing, sixes }
 import ./steps { choose_when, open_sample, open_with, price, quoted, set_free }
 
 with test_tabs
@@ -53,11 +53,6 @@ test "if nothing fits and packing beforehand is quicker, the reason names it" {
 type Sofas = Int where 0 <= it <= 5
 type Cupboards = Int where 0 <= it <= 5
 
-fn sixes(count: Size, sort: Sort) -> List<(Copies, Thing)> {
-  thing = Thing { sort, floor: :ground, fullness: :full, is_taken_apart: false, stays: false }
-  List.filled(count, (Copies(6), thing))
-}
-
 // A plan is better than those with a higher rank.
 fn rank(offer: Offer) -> (Bool, Int) {
   if offer.minutes[1] <= 600 { (false, offer.dollars[1]) } else { (true, offer.minutes[1]) }
@@ -69,8 +64,8 @@ test "the reason is the one that a plain model's plans call for" (
   sofas: Sofas,
   cupboards: Cupboards,
 ) {
-  batches =
-    home.batches[..min(home.batches.size, 6)] + sixes(sofas, :sofa) + sixes(cupboards, :dishes)
+  added = sixes(sofas, Thing.tapped(:sofa)) + sixes(cupboards, Thing.tapped(:dishes))
+  batches = home.batches[..min(home.batches.size, 6)] + added
   for timing in Timing.all { expect_reason_as_modeled(Home { ..home, batches, timing }) }
 }
 

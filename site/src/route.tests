@@ -1,6 +1,6 @@
 import test_tabs { BrowserTab, css, open_tab }
 import ./job { Job }
-import ./steps { bar_width, store_job, tap, totals }
+import ./steps { bar_width, price, store_job, tap, totals }
 
 with test_tabs
 
@@ -50,9 +50,9 @@ test "a new home on one level halves the stairs indoors" {
 
 test "an hour more on the road costs an hour of the team" {
   tab = open_with_armoire()
-  expect totals(tab)[5] == "$346 – $392"
+  expect price(tab) == "$346 – $392"
   tab.type("Drive in minutes", "80")
-  expect totals(tab)[5] == "$491 – $537"
+  expect price(tab) == "$491 – $537"
 }
 
 test "a bar's length is its share of the work" {

@@ -10,8 +10,20 @@ pub fn tap(tab: BrowserTab, labels: [Str]) {
   for label in labels { tab.click("Add {label}") }
 }
 
-// The volume, weight and cartons, and then the trips, hours and price.
+// All the running totals: the volume, weight and cartons, the trips and hours, and the price. A
+// phone leaves out the trips and hours, and so does a job with no quote, so only the first three
+// have fixed places. The helpers below find the others by name.
 pub fn totals(tab: BrowserTab) -> List<Text> { tab.texts(css(".totals dd")) }
+
+pub fn price(tab: BrowserTab) -> Text { tab.texts(css(".totals .price dd"))[0] }
+
+pub fn trips(tab: BrowserTab) -> Text { tab.texts(css(".totals .team dd"))[0] }
+
+// The truck, the movers, moving day's hours and the whole price, as the running totals give them.
+pub fn quoted(tab: BrowserTab) -> List<Text> {
+  hours = tab.texts(css(".totals .team dd"))[1]
+  tab.texts(css(".totals .team dt")) + [hours, price(tab)]
+}
 
 pub fn add_custom(tab: BrowserTab, name: Str, cubic_feet: Str, pounds: Str) {
   tab.click("Something else")
@@ -31,9 +43,10 @@ pub fn bar_width(tab: BrowserTab, selector: Str) -> Text {
   style.replace("width:", "").replace(";", "").trim()
 }
 
-pub fn set_hourly(tab: BrowserTab, dollars: Int) {
+// Changes one field of Rates, and saves the form.
+pub fn set_rate(tab: BrowserTab, field: Str, typed: Str) {
   tab.click("Rates")
-  tab.type("Each mover, $ an hour", "{dollars}")
+  tab.type(field, typed)
   tab.click("Save")
 }
 
@@ -73,12 +86,6 @@ pub fn choose_for_room(tab: BrowserTab, room: Str, crew_packs: Str) {
   tab.type("In this room the crew packs", crew_packs)
 }
 
-pub fn set_packing_day(tab: BrowserTab, dollars: Int) {
-  tab.click("Rates")
-  tab.type("Packing day, $ a day", "{dollars}")
-  tab.click("Save")
-}
-
 pub fn choose_when(tab: BrowserTab, timing: Str) {
   tab.click("Truck & crew")
   tab.click(timing)
@@ -87,13 +94,6 @@ pub fn choose_when(tab: BrowserTab, timing: Str) {
 pub fn set_free(tab: BrowserTab, movers: Int) {
   tab.click("Truck & crew")
   tab.click(css(".free button", text: "{movers}"))
-}
-
-pub fn price(tab: BrowserTab) -> Text { tab.texts(css(".totals .price dd"))[0] }
-
-// The truck, the movers, moving day's hours and the whole price, as the running totals give them.
-pub fn quoted(tab: BrowserTab) -> List<Text> {
-  tab.texts(css(".totals .team dt")) + totals(tab)[4..]
 }
 
 pub fn has_packers(tab: BrowserTab, words: Str) -> Bool {
@@ -105,6 +105,12 @@ pub fn open_with(things: [(Size, Kind)]) -> BrowserTab {
   store_job(tab, job_with(things.flat_map(((count, kind)) => List.filled(count, kind))))
   tab.click("Truck & crew")
   tab
+}
+
+// The rows of the quote's spreadsheet, without their quotation marks. The first has the headings.
+pub fn download_inventory(tab: BrowserTab) -> List<Text> {
+  tab.click("Download inventory")
+  tab.downloads()[0].text().replace("\"", "").lines().map(row => Text(row))
 }
 
 pub fn is_warned(tab: BrowserTab) -> Bool {

@@ -1,8 +1,8 @@
 // Generated sessions, which compare all that's saved, and not only what a step was meant to change.
 import test_tabs { BrowserTab, css, open_tab, role }
 import ./steps {
-  act_unheard, in_estimates, is_warned, open_copy, store_binder, store_text, stored, stored_text,
-  tap,
+  act_unheard, in_estimates, is_warned, open_copy, set_rate, store_binder, store_text, stored,
+  stored_text, tap,
 }
 
 with test_tabs

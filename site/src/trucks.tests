@@ -1,7 +1,7 @@
 import test_tabs { BrowserTab, css, open_tab }
 import ./model { Home }
 import ./pricing { Range }
-import ./steps { add_custom, bar_width, pick_team, store_job, tap, totals }
+import ./steps { add_custom, bar_width, pick_team, price, store_job, tap }
 
 with test_tabs
 
@@ -22,10 +22,10 @@ test "the mover's pick is quoted until it's dropped" {
   tab = open_tab("/")
   tap(tab, ["Upright piano"])
   pick_team(tab, "large", 5)
-  expect totals(tab)[5] == "$547 – $569"
+  expect price(tab) == "$547 – $569"
   expect tab.is_visible("The quote uses your pick: Large truck, 1 trip, 5 movers.")
   tab.click("Drop my pick")
-  expect totals(tab)[5] == "$314 – $335"
+  expect price(tab) == "$314 – $335"
 }
 
 test "a piano that turns up later overrules a pick of two movers" {
@@ -62,7 +62,7 @@ test "a job that has no plan says why" {
   tab.click("Rooms")
   add_custom(tab, "Lathe", "40", "1200")
   tab.click("Truck & crew")
-  expect tab.is_visible("This needs riggers") and totals(tab)[3] == "No quote"
+  expect tab.is_visible("This needs riggers") and price(tab) == "No quote"
 }
 
 test "each crew has its own hours, and one that may run past a day says so" {

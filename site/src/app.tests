@@ -4,10 +4,7 @@ import ./job { Job }
 import ./rates { Rates }
 import ./room { Room }
 import ./sample
-import ./steps {
-  add_custom, in_estimates, open_phone, open_sample, pick_team, set_free, set_rate, store_job,
-  store_text, stored_text, tap, totals,
-}
+import ./steps { add_custom, in_estimates, open_phone, open_sample, pick_team, set_free, set_rate, store_job, store_text, stored_text, tap, totals }
 
 with test_tabs
 

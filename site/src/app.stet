@@ -19,11 +19,11 @@ claim before survey.discard(_) { dialog.confirm returned true }
 
 const config = site.Config { base: "./" }
 
-table Step | label: Str {
-  rooms    | "Rooms"
-  route    | "Stairs & route"
-  trucks   | "Truck & crew"
-  quote    | "Quote"
+pub table Step | label: Str {
+  rooms        | "Rooms"
+  route        | "Stairs & route"
+  trucks       | "Truck & crew"
+  quote        | "Quote"
 }
 
 type Shortcut = undo | redo

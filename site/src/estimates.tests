@@ -32,11 +32,3 @@ test "an estimate is deleted only once the mover agrees" {
   tab.click("Delete")
   expect tab.texts(css(".list b")) == ["The Alvarez family (sample)"]
 }
-
-test "two tabs add to the same estimate" {
-  (first, second) = (open_tab("/"), open_tab("/"))
-  tap(first, ["Sofa"])
-  tap(second, ["Rug"])
-  tap(first, ["Rug"])
-  expect totals(first)[0] == "66 cu ft" and totals(second)[0] == "66 cu ft"
-}

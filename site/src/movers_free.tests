@@ -1,6 +1,9 @@
 // Planning with only the movers who are free, as the mover and the customer see it.
 import test_tabs { BrowserTab, css, open_tab }
-import ./steps { act_unheard, add_custom, has_packers, in_estimates, open_sample, open_stored, open_with, pick_team, price, quoted, set_free }
+import ./steps {
+  act_unheard, add_custom, has_packers, in_estimates, open_sample, open_stored, open_with,
+  pick_team, price, quoted, set_free,
+}
 
 with test_tabs
 

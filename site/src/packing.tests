@@ -1,6 +1,9 @@
 // Who packs and when, as the mover and the customer see it.
 import test_tabs { BrowserTab, css, open_tab }
-import ./steps { choose_for_home, choose_for_room, choose_when, download_inventory, has_packers, in_estimates, open_sample, open_stored, open_with, pick_team, price, quoted, set_rate, tap, totals }
+import ./steps {
+  choose_for_home, choose_for_room, choose_when, download_inventory, has_packers, in_estimates,
+  open_sample, open_stored, open_with, pick_team, price, quoted, set_rate, tap, totals,
+}
 
 with test_tabs
 

@@ -1,4 +1,5 @@
 import test_tabs { BrowserTab, css, open_tab }
+import ./catalog { Kind }
 import ./fixtures { job_with }
 import ./steps { add_custom, choose_when, open_sample, pick_team, set_rate, store_job, tap }
 
@@ -138,4 +139,20 @@ test "nothing of the printed table sticks out past the sheet" {
   tab.resize(720, 960)
   tab.set_printing(true)
   expect not tab.overflows_horizontally(css("html"))
+}
+
+test "a mansion with the whole catalog in each of 40 rooms prints every room" {
+  set_time_limit(120s)
+  var mansion = Job {}
+  for at in 0..40 {
+    mansion.add_room(:bedroom, :ground)
+    for kind in Kind.all { mansion.rooms[at].add(:stock(kind)) }
+  }
+
+  tab = open_tab("/")
+  store_job(tab, mansion)
+  tab.click("Quote")
+  tab.set_printing(true)
+  expect tab.texts(css(".charges td")).count(cell => cell.starts_with("Bedroom")) == 40
+  expect tab.count(css(".inventory h4")) == 40
 }

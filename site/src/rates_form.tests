@@ -1,5 +1,7 @@
 import test_tabs { BrowserTab, css, open_tab }
-import ./steps { in_estimates, price, set_rate, stored_text, tap, totals, trips }
+import ./actions { different_rates, edits, open_bob_with_ada_filed, perform }
+import ./rates { Rates }
+import ./steps { in_estimates, price, set_rate, stored, stored_text, tap, totals, trips }
 
 with test_tabs
 
@@ -131,4 +133,14 @@ test "the packing day's rate reaches new estimates, but not one that was filed" 
   expect rates_shown(tab, ["Packing day, $ a day"]) == ["150"]
   in_estimates(tab, "New estimate")
   expect rates_shown(tab, ["Packing day, $ a day"]) == ["50"]
+}
+
+test "no step changes a rate for new estimates, unless the mover changed that field" {
+  set_time_limit(180s)
+  step = edits[each(0..edits.size)]
+  tab = open_bob_with_ada_filed(different_rates)
+  perform(tab, step)
+  (shown, usual) = (different_rates.bobs, different_rates.usual)
+  mover_hourly = if step is :set_rate(typed) and typed != shown { typed } else { usual }
+  expect stored(tab).rates == Rates { mover_hourly }
 }

@@ -19,7 +19,7 @@ test "a weight that's missing or makes no sense adds nothing" {
   expect totals(tab)[0] == "0 cu ft"
 }
 
-test "a search that found nothing becomes the name" {
+test "a search that found nothing becomes the name of the mover's own item" {
   tab = open_tab("/")
   tab.type("Search the catalog", "Harp")
   tab.click("Something else")

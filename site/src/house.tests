@@ -33,7 +33,7 @@ test "a room upstairs costs more" {
   expect price(tab) == "$330 – $376"
 }
 
-test "a blank name isn't saved, and a canceled edit is forgotten" {
+test "a room's blank name isn't saved, and a canceled edit is forgotten" {
   tab = open_tab("/")
   tab.click("Edit room")
   tab.type("Name", "  ")

@@ -19,7 +19,7 @@ fn refused(tab: BrowserTab, truck: Str) -> List<Text> {
 
 fn open_large_home() -> BrowserTab { open_with([(20, :sofa), (30, :dishes)]) }
 
-test "a larger crew keeps its row, with no hours or price" {
+test "a crew of more than are free keeps its row, with no hours or price" {
   tab = open_large_home()
   expect tab.texts(css(".free button")) == ["2", "3", "4", "5", "6"] and free(tab) == "6"
   expect refused(tab, "large").is_empty() and price(tab) == "$3,861 – $4,775"
@@ -30,7 +30,7 @@ test "a larger crew keeps its row, with no hours or price" {
     == ["5 movers", "Not enough movers free", "6 movers", "Not enough movers free"]
 }
 
-test "each row that's refused gives its own reason" {
+test "each crew that's refused says why" {
   tab = open_with([(1, :sleeper_sofa)])
   set_free(tab, 5)
   expect refused(tab, "small")
@@ -87,25 +87,6 @@ test "two who are free pack for as many days as it takes" {
   expect has_packers(tab, packers) and price(tab) == dollars and fee(tab) == days_fee
 }
 
-test "the reason says how many are free, unless that's all six" {
-  tab = open_large_home()
-  expect tab.texts(css(".reason")) == ["It's the cheapest way to finish in a 10-hour day."]
-  set_free(tab, 5)
-  expect tab.texts(css(".reason"))
-    == ["It's the cheapest way to finish in a 10-hour day. Only 5 movers are free."]
-  tab.click("On moving day")
-  set_free(tab, 2)
-  expect tab.texts(css(".reason")) == [
-    "This may run past a 10-hour day. Choose Beforehand for a shorter moving day: 8¾ – 11¾ h at $4,081 – $5,037. Only 2 movers are free.",
-  ]
-
-  tab.click("Beforehand")
-  expect quoted(tab)[2..] == ["8¾ – 11¾ h", "$4,081 – $5,037"]
-  expect tab.texts(css(".reason")) == [
-    "Nothing is sure to finish in a 10-hour day, and this is the quickest. Only 2 movers are free.",
-  ]
-}
-
 test "a pick of too many isn't used, and holds again once enough are free" {
   tab = open_sample()
   pick_team(tab, "large", 6)
@@ -158,7 +139,7 @@ test "what six couldn't lift still needs riggers, however few are free" {
   expect free(tab) == "2" and tab.is_visible("This needs riggers")
 }
 
-test "the number belongs to its estimate, and outlasts a reload" {
+test "the number of movers free belongs to its estimate, and outlasts a reload" {
   tab = open_large_home()
   set_free(tab, 3)
   tab.reload()
@@ -169,7 +150,7 @@ test "the number belongs to its estimate, and outlasts a reload" {
   expect free(tab) == "3" and price(tab) == "$4,002 – $4,921"
 }
 
-test "another tab follows the number" {
+test "another tab follows the number of movers free" {
   (tab, other) = (open_large_home(), open_tab("/"))
   set_free(tab, 3)
   expect free(other) == "3" and price(other) == "$4,002 – $4,921"
@@ -186,7 +167,7 @@ test "a tab that hasn't heard that fewer are free can't get six movers quoted" {
 // What the page stored before this choice, for the sample with six movers picked and a packing day.
 const saved_earlier: Str = embed "golden/sample_before_movers_free.json"
 
-test "an estimate that was saved before the choice opens with six free, at its old price" {
+test "an estimate that was saved before Movers free opens with six free, at its old price" {
   tab = open_stored(saved_earlier)
   expect free(tab) == "6"
   expect quoted(tab) == ["Large truck", "6 movers", "3¾ – 5 h", "$2,465 – $2,958"]

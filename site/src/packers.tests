@@ -33,7 +33,7 @@ test "two packers may take exactly ten hours, but not a minute more" {
   expect hired_for(hundred + [Kind.books]).count == 3
 }
 
-test "each room's minutes are rounded up by themselves" {
+test "each room's minutes of packing are rounded up by themselves" {
   // A shelf of books takes two packers 2.7 to 3.6 minutes.
   var job = job_with([:books])
   for _ in 0..4 {

@@ -41,7 +41,7 @@ test "a room keeps its own choice when the home's changes, until that's taken ba
   expect price(tab) == "$2,265 – $2,744"
 }
 
-test "a line that's moved follows its new room" {
+test "a line that's moved follows its new room's choice of who packs" {
   tab = open_with_just_the_kitchen()
   tab.click("Rooms")
   tab.click("More for Pots and pans")
@@ -83,7 +83,7 @@ test "the quote counts each side's cartons, and marks the lines that the custome
   ]
 }
 
-test "a heading with no cartons is left out" {
+test "the quote leaves out \"We pack\" or \"You pack\" if it has no cartons" {
   tab = open_sample()
   expect cartons(tab)[1].is_empty() and headings(tab) == ["We pack", "Inventory"]
   choose_for_home(tab, "Nothing")
@@ -174,7 +174,7 @@ test "wardrobe cartons alone don't get a packing day" {
 // What the page stored for the sample when packing was one switch.
 const switched_off: Str = embed "golden/sample_with_switch_off.json"
 
-test "the sample that was saved with the switch opens as that was, at its old price" {
+test "the sample that was saved with the switch for packing opens as that was, at its old price" {
   (was_on, choice, dollars) =
     each((true, "everything", "$2,265 – $2,744"), (false, "nothing", "$1,574 – $1,910"))
   tab = open_stored(switched_off.replace(`"does_crew_pack":false`, "\"does_crew_pack\":{was_on}"))

@@ -22,7 +22,7 @@ test "crews that can't lift the piano aren't offered" {
   expect teams(job_with([:grand_piano])) == ["large 5", "large 6", "small 5", "small 6"]
 }
 
-test "nor are those that are larger than the number free, even if that leaves none" {
+test "crews that are larger than the number free aren't offered, even if that leaves none" {
   piano = job_with([:upright_piano])
   expect teams(Job { ..piano, movers_free: 5 }) == ["large 4", "large 5", "small 4", "small 5"]
   expect teams(Job { ..piano, movers_free: 4 }) == ["large 4", "small 4"]
@@ -101,7 +101,10 @@ fn expect_as_modeled(home: Home) {
 type Cupboards = Int where 0 <= it <= 8
 
 // Few generated homes have enough to pack for a third packer, let alone a second day.
-test "and so are those of a home with a great deal to pack" (home: Home, cupboards: Cupboards) {
+test "a home with a great deal to pack gets the plain model's plans" (
+  home: Home,
+  cupboards: Cupboards,
+) {
   dishes = Thing { ..Thing.tapped(:dishes), floor: :second, fullness: :crammed }
   batches = home.batches[..min(home.batches.size, 8)] + sixes(cupboards, dishes)
   expect_as_modeled(Home { ..home, batches, crew_packs: :everything })
@@ -167,7 +170,7 @@ test "a load isn't spread unless that saves a trip" {
   expect dollars.low == 2265 and dollars.high == 2744
 }
 
-test "the large truck's load is spread too" {
+test "the large truck's load is spread if that saves a trip" {
   // The sofas alone would fill one trip, and the books are 40 lb too heavy for another.
   job = job_with(List.filled(32, Kind.sofa) + List.filled(251, Kind.books))
   expect volumes(job, :large) == [1052, 1050]

@@ -1,6 +1,6 @@
 import ./fixtures { job_with }
 
-test "a sofa and a bookcase, worked by hand" {
+test "a sofa and a bookcase cost what was worked out by hand" {
   // They come to 82 cubic feet and 500 pounds, which take 4,460 seconds to carry. Six cartons take
   // 2,160 more, and cost $12. Two movers and the small truck cost $145 an hour.
   job = job_with([:sofa, :bookcase])
@@ -12,7 +12,7 @@ test "a sofa and a bookcase, worked by hand" {
   expect quoted.dollars == Range { low: 310, high: 351 }
 }
 
-test "the same, with the books packed beforehand" {
+test "a sofa and a bookcase that's packed beforehand cost what was worked out by hand" {
   // Two packers take 17 to 22 minutes at $110 an hour, or $32 to $41. That leaves the movers 34 to
   // 45 minutes, or $83 to $109.
   job = job_with([:sofa, :bookcase])

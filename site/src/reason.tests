@@ -1,13 +1,15 @@
 // What the mover is told about why a plan is recommended.
-import test_tabs { BrowserTab, css }
+import test_tabs { BrowserTab, css, open_tab }
 import ./model { Home, Offer, Thing, sixes }
-import ./steps { choose_when, open_sample, open_with, price, quoted, set_free }
+import ./steps {
+  add_custom, choose_when, open_sample, open_with, pick_team, price, quoted, set_free,
+}
 
 with test_tabs
 
 const cheapest = "It's the cheapest way to finish in a 10-hour day."
 
-fn said(tab: BrowserTab) -> Text { tab.texts(css(".reason"))[0] }
+fn said(tab: BrowserTab) -> Text { tab.texts(css(".reason")).join(" ") }
 
 test "if only packing beforehand fits in a day, the reason names it" {
   tab = open_with([(20, :sofa), (30, :dishes)])
@@ -31,7 +33,7 @@ test "if packing on moving day costs less, the reason names it, but the quote do
   expect tab.has_text(css("main"), "$2,814") and not tab.has_text(css("main"), "$2,744")
 }
 
-test "a tie with the other choice leaves the plan the cheapest" {
+test "a tie with the other choice of when to pack leaves the plan the cheapest" {
   tab = open_with([(20, :sofa)])
   choose_when(tab, "Beforehand")
   expect said(tab) == cheapest and price(tab) == "$1,127 – $1,395"
@@ -48,6 +50,41 @@ test "if nothing fits and packing beforehand is quicker, the reason names it" {
   choose_when(tab, "Beforehand")
   expect said(tab)
     == "Nothing is sure to finish in a 10-hour day, and this is the quickest. Only 2 movers are free."
+}
+
+test "if nothing fits under any choice, the reason calls the plan the quickest" {
+  tab = open_tab("/")
+  add_custom(tab, "Canoe", "700", "90")
+  for _ in 0..5 { tab.click("One more Canoe") }
+  tab.click("Truck & crew")
+  expect said(tab) == "Nothing is sure to finish in a 10-hour day, and this is the quickest."
+}
+
+test "the reason says how many are free, unless that's all six" {
+  tab = open_with([(20, :sofa), (30, :dishes)])
+  expect said(tab) == cheapest
+  set_free(tab, 5)
+  expect said(tab) == "{cheapest} Only 5 movers are free."
+  tab.click("On moving day")
+  set_free(tab, 2)
+  expect said(tab)
+    == "This may run past a 10-hour day. Choose Beforehand for a shorter moving day: 8¾ – 11¾ h at $4,081 – $5,037. Only 2 movers are free."
+
+  tab.click("Beforehand")
+  expect quoted(tab)[2..] == ["8¾ – 11¾ h", "$4,081 – $5,037"]
+  expect said(tab)
+    == "Nothing is sure to finish in a 10-hour day, and this is the quickest. Only 2 movers are free."
+}
+
+test "the reason names an item that needs more than two movers" {
+  expect said(open_with([(1, :upright_piano)]))
+    == "{cheapest} Upright piano (500 lb) needs at least 4 movers."
+}
+
+test "a pick doesn't change the reason" {
+  tab = open_with([(1, :sofa)])
+  pick_team(tab, "large", 5)
+  expect said(tab) == cheapest
 }
 
 type Sofas = Int where 0 <= it <= 5

@@ -38,7 +38,7 @@ test "the plural of each word that the search knows finds all that the singular 
   }
 }
 
-test "so does the plural of each whole name, such as \"shelves of books\"" {
+test "the plural of a whole name, such as \"shelves of books\", finds that thing" {
   for kind in Kind.all {
     for name in names_of(kind) {
       words = name.words().list()

@@ -12,7 +12,6 @@ test "each crew that can lift a piano gets a price, and the others are refused" 
   tap(tab, ["Upright piano"])
   tab.click("Truck & crew")
   expect tab.texts(css(".verdict h2")) == ["Small truck, 1 trip, 4 movers"]
-  expect tab.has_text(css(".reason"), "Upright piano (500 lb) needs at least 4 movers.")
   expect tab.texts(css(".truck-small .crew:disabled b")) == ["2 movers", "3 movers"]
   expect tab.texts(css(".truck-small .cost b")) == ["$314 – $335", "$355 – $375", "$391 – $416"]
   expect tab.texts(css(".truck-large .cost b")) == ["$507 – $531", "$547 – $569", "$582 – $608"]
@@ -77,14 +76,12 @@ test "each crew has its own hours, and one that may run past a day says so" {
   expect bar_width(tab, ".crew:nth-child(2) .maybe") == "14%"
 }
 
-test "if nothing fits in a day, both the mover and the customer are told" {
+test "if nothing fits in a day, the quote tells the customer" {
   tab = open_tab("/")
   add_custom(tab, "Canoe", "700", "90")
   for _ in 0..5 { tab.click("One more Canoe") }
   tab.click("Truck & crew")
   expect tab.texts(css(".verdict h2")) == ["Large truck, 3 trips, 6 movers"]
-  expect tab.texts(css(".reason"))
-    == ["Nothing is sure to finish in a 10-hour day, and this is the quickest."]
 
   // That's 128,160 seconds of work and 160 minutes on the road, or 527 to 649 minutes.
   tab.click("Quote")
@@ -96,7 +93,6 @@ test "a pick doesn't change what's recommended" {
   tap(tab, ["Sofa"])
   pick_team(tab, "large", 5)
   expect tab.texts(css(".verdict h2")) == ["Small truck, 1 trip, 2 movers"]
-  expect tab.texts(css(".reason")) == ["It's the cheapest way to finish in a 10-hour day."]
   expect tab.count(css(".crew .badge")) == 1
   expect tab.count(css(".truck-small .crew:first-child .badge")) == 1
   expect tab.texts(css(".truck-large .crew[aria-pressed=true] .who b")) == ["5 movers"]

@@ -37,7 +37,7 @@ test "Undo brings back a room with its furniture" {
   expect totals(tab)[0] == "50 cu ft"
 }
 
-test "the changes to one field are one step" {
+test "the changes to one field are one step for Undo" {
   tab = open_tab("/")
   tab.click("Stairs & route")
   tab.type("Old home address", "2 Elm Court")

@@ -1,5 +1,5 @@
 import test_tabs { css, open_tab }
-import ./steps { add_shelves, price, tap, totals }
+import ./steps { add_shelves, open_with, price, tap, totals }
 
 with test_tabs
 
@@ -104,4 +104,14 @@ test "a treadmill and a patio table each have their own figures" {
   tab.click("Show all")
   tap(tab, [name])
   expect totals(tab)[..2] == [volume, weight] and price(tab) == dollars
+}
+
+test "a line stops at 99, and a tap on its tile starts another" {
+  tab = open_with([(99, :chair)])
+  tab.click("Rooms")
+  expect tab.is_disabled("One more Chair")
+  tab.click("Show all")
+  tap(tab, ["Chair"])
+  expect tab.texts(css(".stepper b")) == ["1", "99"] and tab.texts(css(".tile .count")) == ["100"]
+  expect totals(tab)[..2] == ["500 cu ft", "1,500 lb"] and price(tab) == "$559 – $685"
 }

@@ -2,7 +2,7 @@
 import test_tabs { BrowserTab, css, open_tab }
 import ./model { Home, Offer, Thing, sixes }
 import ./steps {
-  add_custom, choose_when, open_sample, open_with, pick_team, price, quoted, set_free,
+  add_custom, choose_when, has_packers, open_sample, open_with, pick_team, price, quoted, set_free,
 }
 
 with test_tabs
@@ -85,6 +85,37 @@ test "a pick doesn't change the reason" {
   tab = open_with([(1, :sofa)])
   pick_team(tab, "large", 5)
   expect said(tab) == cheapest
+}
+
+test "a pick is quoted while the reason is still about the recommended plan" {
+  tab = open_sample()
+  choose_when(tab, "Beforehand")
+  set_free(tab, 5)
+  pick_team(tab, "large", 5)
+  expect quoted(tab)[2..] == ["4 – 5½ h", "$2,392 – $2,886"]
+  expect tab.is_visible("The quote uses your pick: Large truck, 1 trip, 5 movers.")
+  expect said(tab)
+    == "This finishes in a 10-hour day. Choose On moving day to do so for less: 7½ – 9½ h at $2,265 – $2,744."
+      + " Only 5 movers are free. Upright piano (500 lb) needs at least 4 movers."
+  set_free(tab, 4)
+  expect tab.has_text(css(".pick.warning"), "isn't used until enough are free")
+  expect price(tab) == "$2,356 – $2,814"
+}
+
+test "Whichever is better takes the cheaper way if neither fits, and the dearer if it alone does" {
+  tab = open_with([(13, :desk), (18, :king_bed)])
+  expect quoted(tab) == ["Large truck", "6 movers", "8¼ – 10¾ h", "$3,539 – $4,410"]
+  expect tab.texts(css(".verdict > .eyebrow")) == ["Recommended"]
+  expect said(tab)
+    == "This may run past a 10-hour day. Choose Beforehand for a shorter moving day: 7¾ – 10¼ h at $3,655 – $4,508."
+
+  tab.click("Rooms")
+  tab.type("Desk stays behind", "1 stays")
+  tab.click("Truck & crew")
+  expect quoted(tab)[2..] == ["7¾ – 10 h", "$3,616 – $4,462"]
+  expect has_packers(tab, "2 packers for ¾ – 1¼ h.") and said(tab) == cheapest
+  tab.click("On moving day")
+  expect quoted(tab)[2..] == ["8¼ – 10½ h", "$3,504 – $4,355"]
 }
 
 type Sofas = Int where 0 <= it <= 5

@@ -56,6 +56,25 @@ test "with storage full, a warning stays in sight until a save succeeds, and isn
   expect tab.value("Customer") == "Ada" and tab.texts(css(".stepper b")) == ["2"]
 }
 
+fn is_above_warning(tab: BrowserTab, target: Str) -> Bool {
+  box = tab.bounding_box(target)
+  box.y >= 0.0 and box.y + box.height <= tab.bounding_box(css(".unsaved")).y
+}
+
+test "on a phone, the button to the room's list, a form and a toast are all above the warning" {
+  set_time_limit(120s)
+  tab = open_phone(390, 844)
+  tab.set_storage_full(true)
+  tap(tab, ["Sofa"])
+  expect is_above_warning(tab, "Room's list")
+  tab.click("Edit room")
+  wait(1s)
+  expect is_above_warning(tab, css("dialog[open]"))
+  tab.click("Remove room")
+  wait(1s)
+  expect tab.has_text(css(".toasts"), "was removed") and is_above_warning(tab, css(".toasts"))
+}
+
 test "another tab's save doesn't take away the warning, or the changes that it's about" {
   (first, second) = (open_tab("/"), open_tab("/"))
   first.set_storage_full(true)

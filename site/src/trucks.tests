@@ -1,7 +1,7 @@
 import test_tabs { BrowserTab, css, open_tab }
 import ./model { Home }
 import ./pricing { Range }
-import ./steps { add_custom, bar_width, pick_team, price, store_job, tap }
+import ./steps { add_custom, bar_width, open_sample, pick_team, price, quoted, store_job, tap }
 
 with test_tabs
 
@@ -25,6 +25,19 @@ test "the mover's pick is quoted until it's dropped" {
   expect tab.is_visible("The quote uses your pick: Large truck, 1 trip, 5 movers.")
   tab.click("Drop my pick")
   expect price(tab) == "$314 – $335"
+}
+
+test "tapping the recommended row drops the pick, and the quote follows the recommendation" {
+  tab = open_sample()
+  pick_team(tab, "large", 6)
+  expect tab.count(css(".pick")) == 1 and tab.count(css(".pick.warning")) == 0
+  pick_team(tab, "small", 4)
+  expect tab.count(css(".pick")) == 0
+  tab.click("Stairs & route")
+  tab.type("Drive in minutes", "1 h")
+  tab.click("Truck & crew")
+  expect quoted(tab) == ["Large truck", "4 movers", "7 – 9 h", "$2,459 – $2,987"]
+  expect tab.count(css(".pick")) == 0
 }
 
 test "a piano that turns up later overrules a pick of two movers" {

@@ -2,7 +2,7 @@
 import test_tabs { open_tab }
 import ./actions { Action, Hourly, HourlyRates, edits, open_bob_with_ada_filed, perform }
 import ./binder { Binder }
-import ./steps { in_estimates, set_rate, stored, tap, totals }
+import ./steps { in_estimates, open_sample, price, set_rate, stored, tap, totals }
 
 with test_tabs
 
@@ -44,6 +44,17 @@ test "the changes to one field are one step for Undo" {
   for flights in 1..=3 { tab.type("Old home flights", "{flights}") }
   tab.click("Undo")
   expect tab.value("Old home flights") == "0" and tab.value("Old home address") == "2 Elm Court"
+}
+
+test "each click on the drive's + is a step of its own for Undo" {
+  tab = open_sample()
+  tab.click("Stairs & route")
+  for _ in 0..3 { tab.click("Increase Drive in minutes") }
+  expect tab.value("Drive in minutes") == "40" and price(tab) == "$2,365 – $2,893"
+  tab.click("Undo")
+  expect tab.value("Drive in minutes") == "35" and price(tab) == "$2,342 – $2,870"
+  for _ in 0..2 { tab.click("Undo") }
+  expect tab.value("Drive in minutes") == "25" and tab.is_disabled("Undo")
 }
 
 test "a rate that was undone doesn't come back in the next estimate" {

@@ -52,3 +52,11 @@ test "on a phone, one tap leads from the tiles to the room's list, and another b
   tab.click("Back to the tiles")
   expect is_in_sight(tab, "Add Sofa") and tab.is_focused(css(".catalog"))
 }
+
+test "the button to the room's list is shown up to 719 px, and not at 720" {
+  tab = open_sample()
+  tab.resize(719, 844)
+  expect tab.is_visible("Room's list")
+  tab.resize(720, 844)
+  expect not tab.is_visible("Room's list")
+}

@@ -1,5 +1,5 @@
 // Works out every team that can do the job, and recommends one.
-import ./crew { Movers, working_day_minutes }
+import ./crew { Movers }
 import ./item { Item }
 import ./job { Job, Team }
 import ./loading { Trip }
@@ -181,30 +181,42 @@ fn timed_price(job: Job, truck: Truck, movers: Movers, trips: Size, hired: Packe
   if job.timing == :beforehand { return beforehand }
 
   same_day = pricing.price(job, truck, movers, trips)
-  if is_in_a_day(beforehand) != is_in_a_day(same_day) {
-    return if is_in_a_day(beforehand) { beforehand } else { same_day }
+  if is_better_way_to_pack(beforehand, same_day) { beforehand } else { same_day }
+}
+
+// Which of two plans to recommend, going by the top of each range. One that fits in a day beats
+// one that doesn't. If both fit the cheaper is better, and if neither does, the quicker.
+fn is_better(one: Price, other: Price) -> Bool {
+  match (one.fits_in_a_day(), other.fits_in_a_day()) {
+    (true, true) => is_cheaper(one, other)
+    (true, false) => true
+    (false, true) => false
+    (false, false) => one.minutes.high < other.minutes.high
   }
-
-  if beforehand.dollars.high < same_day.dollars.high { beforehand } else { same_day }
 }
 
-fn is_in_a_day(price: Price) -> Bool { price.minutes.high <= working_day_minutes }
-
-// Whether moving day is one working day, even if that's a slow one.
-pub fn Plan.fits_in_a_day(self) -> Bool {
-  claim result == (@price.minutes.high <= 600)
-
-  is_in_a_day(@price)
+// Which of one team's two prices "Whichever is better" takes. It differs from `is_better` in one
+// case, on purpose: if neither way fits in a day, this takes the cheaper and not the quicker. The
+// reason then tells the mover if the other way would give a shorter moving day.
+fn is_better_way_to_pack(one: Price, other: Price) -> Bool {
+  neither_fits = not one.fits_in_a_day() and not other.fits_in_a_day()
+  if neither_fits { is_cheaper(one, other) } else { is_better(one, other) }
 }
 
-// The cheapest plan that fits in a day, going by the top of its range. If none fits, the quickest.
+fn is_cheaper(one: Price, other: Price) -> Bool { one.dollars.high < other.dollars.high }
+
+// The best of the plans, or the earliest on a tie.
 fn recommend(plans: [Plan]) -> Plan? {
   claim (result is none) == plans.is_empty()
   claim if result is some(best) { plans.has(best) and is_best(best, plans) }
 
-  in_a_day = plans.filter(plan => plan.fits_in_a_day())
-  if in_a_day.is_empty() { return plans.min_by(plan => plan.price.minutes.high) }
-  in_a_day.min_by(plan => plan.price.dollars.high)
+  if plans.is_empty() { return none }
+  var best = 0
+  for at, plan in plans {
+    if is_better(plan.price, plans[best].price) { best = at }
+  }
+
+  plans[best]
 }
 
 // The volume and the weight on the quote are those that the trips carry, in every plan.

@@ -39,7 +39,7 @@ test "repeated trips win around the corner, and the large truck wins across town
 
 test "if nothing fits in a day, the quickest plan is recommended" {
   best = compared(job_with(List.filled(60, :armoire))).recommended
-  expect not best.fits_in_a_day() and best.team == Team { truck: :large, movers: 6 }
+  expect not best.price.fits_in_a_day() and best.team == Team { truck: :large, movers: 6 }
 }
 
 test "the mover's pick is quoted only while it can do the job" {

@@ -1,5 +1,5 @@
 // Turns one team's work into hours and dollars, room by room.
-import ./crew { Movers }
+import ./crew { Movers, working_day_minutes }
 import ./job { Job }
 import ./packers { Packers }
 import ./rates { Truck }
@@ -37,6 +37,13 @@ pub type Price {
   // So do its minutes, which decide what fits in a day.
   claim @minutes.low == @rooms.sum(room => room.minutes.low) + @road_minutes
   claim @minutes.high == @rooms.sum(room => room.minutes.high) + @road_minutes
+
+// Whether moving day is one working day, even if that's a slow one.
+pub fn Price.fits_in_a_day(self) -> Bool {
+  claim result == (@minutes.high <= 600)
+
+  @minutes.high <= working_day_minutes
+}
 
 // Whether this is what the job costs with that truck, that crew, that many trips and its packers.
 pub spec fn is_price_of(quoted: Price, job: Job, truck: Truck, movers: Movers, trips: Int) -> Bool {

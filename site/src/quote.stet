@@ -48,7 +48,7 @@ view Sheet(job: Job, plan: Plan) {
         <dd><b>{wording.plan(plan)}</b></dd>
         <dd>
           {wording.hours_range(plan.price.minutes)}
-          if not plan.fits_in_a_day() { ", which may take over a day" }
+          if not plan.price.fits_in_a_day() { ", which may take over a day" }
         </dd>
       </div>
     </dl>

@@ -18,7 +18,7 @@ pub fn Comparison.reason(self, job: Job) -> Reason {
     }
   }
 
-  if @recommended.fits_in_a_day() { :cheapest } else { :quickest }
+  if @recommended.price.fits_in_a_day() { :cheapest } else { :quickest }
 }
 
 // When the crew packs changes no trip or crew, so this skips the slow work of loading the trucks.
@@ -42,15 +42,6 @@ fn repriced(plans: [Plan], job: Job, timing: Timing) -> List<Plan> {
   }
 
   found
-}
-
-fn is_better(other: Price, mine: Price) -> Bool {
-  if is_in_a_day(other) != is_in_a_day(mine) { return is_in_a_day(other) }
-  if is_in_a_day(mine) {
-    other.dollars.high < mine.dollars.high
-  } else {
-    other.minutes.high < mine.minutes.high
-  }
 }
 
 // No team, with any choice of when to pack, proves "cheapest", "quickest" or "nothing fits" wrong.

@@ -56,9 +56,9 @@ view Verdict(comparison: Comparison) {
         :quickest => "Nothing is sure to finish in a {day}, and this is the quickest."
         :outdone(timing, other) => {
           figures = "{wording.hours_range(other.price.minutes)} at {wording.money_range(other.price.dollars)}"
-          if best.fits_in_a_day() {
+          if best.price.fits_in_a_day() {
             "This finishes in a {day}. Choose {timing.label} to do so for less: {figures}."
-          } else if other.fits_in_a_day() {
+          } else if other.price.fits_in_a_day() {
             "This may run past a {day}. Choose {timing.label} to finish within one: {figures}."
           } else {
             "This may run past a {day}. Choose {timing.label} for a shorter moving day: {figures}."
@@ -190,7 +190,7 @@ view Hours(plan: Plan, comparison: Comparison) {
   <span class="hours">
     <span>
       {wording.hours_range(minutes)}
-      if not plan.fits_in_a_day() { <small class="warning">" may take over a day"</small> }
+      if not plan.price.fits_in_a_day() { <small class="warning">" may take over a day"</small> }
     </span>
     <span class="track">
       <span style.width="{100 * minutes.low / longest}%"></span>

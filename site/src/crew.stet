@@ -29,7 +29,7 @@ pub fn needed_for(pounds: Size) -> Int {
 }
 
 // The heaviest article that's moving, or none if nothing is.
-pub fn heaviest(job: Job) -> Article? {
+fn heaviest(job: Job) -> Article? {
   claim every room in job.rooms {
     every item in room.items {
       item.staying == item.count
@@ -55,6 +55,22 @@ pub fn needed(job: Job) -> Int {
   claim result == 2 or not can_lift_everything(result - 1, job)
 
   needed_for(heaviest(job)?.pounds() else 0)
+}
+
+pub data HeavyItem { article: Article, movers_needed: Int }
+
+// The heaviest article that's moving, if it's too much for the smallest crew.
+pub fn heavy_item(job: Job) -> HeavyItem? {
+  // The page names the same number of movers that the plans start from.
+  claim if result is some(heavy) {
+    heavy.movers_needed == needed(job) > 2
+  } else {
+    needed(job) == 2
+  }
+
+  article = try heaviest(job)
+  movers_needed = needed_for(article.pounds())
+  if movers_needed > smallest { HeavyItem { article, movers_needed } } else { none }
 }
 
 pub spec fn can_lift_everything(movers: Int, job: Job) -> Bool {

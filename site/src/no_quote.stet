@@ -16,18 +16,20 @@ pub view NoQuote(job: Job) {
 }
 
 fn explain(job: Job) -> (Text, Text) {
-  if crew.needed(job) > crew.largest and crew.heaviest(job) is some(heavy) {
-    return (
-      "This needs riggers",
-      "{heavy.name()} weighs {wording.weight(heavy.pounds())}, which is more than {crew.largest} movers can lift. Mark it as staying behind to quote the rest.",
-    )
-  }
+  if crew.heavy_item(job) is some(heavy) {
+    if heavy.movers_needed > crew.largest {
+      return (
+        "This needs riggers",
+        "{heavy.article.name()} weighs {wording.weight(heavy.article.pounds())}, which is more than {crew.largest} movers can lift. Mark it as staying behind to quote the rest.",
+      )
+    }
 
-  if crew.needed(job) > job.movers_free and crew.heaviest(job) is some(heavy) {
-    return (
-      "Not enough movers free",
-      "{heavy.name()} ({wording.weight(heavy.pounds())}) needs at least {crew.needed(job)} movers, and only {job.movers_free} are free. Raise Movers free in Truck & crew, or mark it as staying behind to quote the rest.",
-    )
+    if heavy.movers_needed > job.movers_free {
+      return (
+        "Not enough movers free",
+        "{wording.needs_movers(heavy)}, and only {job.movers_free} are free. Raise Movers free in Truck & crew, or mark it as staying behind to quote the rest.",
+      )
+    }
   }
 
   if loading.misfit(job, job.rates.large) is some(bulky) {

@@ -6,7 +6,7 @@ import ./job { Team }
 import ./loading
 import ./no_quote { NoQuote }
 import ./packing { Timing }
-import ./plans { Comparison, Plan }
+import ./plans { Comparison, Plan, Reason }
 import ./rates { TruckSize }
 import ./survey
 import ./wording
@@ -42,54 +42,73 @@ view MoversFree() {
 
 view Verdict(comparison: Comparison) {
   best = comparison.recommended
-  free = survey.job.movers_free
-  day = "{working_day_minutes / 60}-hour day"
 
   <header class="verdict">
     <p class="eyebrow">
       "Recommended" if best.price.packers is not none { ", with packing beforehand" }
     </p>
     <h2>{wording.plan(best)}</h2>
-    <p class="muted reason">
-      match comparison.reason(survey.job) {
-        :cheapest => "It's the cheapest way to finish in a {day}."
-        :quickest => "Nothing is sure to finish in a {day}, and this is the quickest."
-        :outdone(timing, other) => {
-          figures = "{wording.hours_range(other.price.minutes)} at {wording.money_range(other.price.dollars)}"
-          if best.price.fits_in_a_day() {
-            "This finishes in a {day}. Choose {timing.label} to do so for less: {figures}."
-          } else if other.price.fits_in_a_day() {
-            "This may run past a {day}. Choose {timing.label} to finish within one: {figures}."
-          } else {
-            "This may run past a {day}. Choose {timing.label} for a shorter moving day: {figures}."
-          }
-        }
-      }
-      if free < crew.largest { " Only {free} movers are free." }
-      if crew.needed(survey.job) > crew.smallest and crew.heaviest(survey.job) is some(heavy) {
-        " {heavy.name()} ({wording.weight(heavy.pounds())}) needs at least {crew.needed(survey.job)} movers."
-      }
-    </p>
+    <Why comparison={comparison}/>
     if survey.job.preferred is some(pick) and pick != best.team {
-      <p class="alert pick" class.warning={pick != comparison.quoted.team} role="status">
-        <span>
-          if pick == comparison.quoted.team {
-            "The quote uses your pick: {wording.plan(comparison.quoted)}."
-          } else if pick.movers > free
-              and comparison.plans.any(plan => plan.team.truck == pick.truck) {
-            "Your pick of the {pick.truck.name} truck with {pick.movers} movers isn't used until enough are free, so the quote uses the recommended plan."
-          } else {
-            "The team that you picked can't do this move any more, so the quote uses the recommended one."
-          }
-        </span>
-        <button class="small" on.click={survey.change(job => job.preferred = none)}>
-          "Drop my pick"
-        </button>
-      </p>
+      <PickNotice pick={pick} comparison={comparison}/>
     }
     <When comparison={comparison}/>
     <Legend rooms={survey.job.rooms}/>
   </header>
+}
+
+// The reason for the recommendation, and then whatever ruled out larger or smaller crews.
+view Why(comparison: Comparison) {
+  free = survey.job.movers_free
+
+  <p class="muted reason">
+    {reason_in_words(comparison.reason(survey.job), comparison.recommended)}
+    if free < crew.largest { " Only {free} movers are free." }
+    if crew.heavy_item(survey.job) is some(heavy) { " {wording.needs_movers(heavy)}." }
+  </p>
+}
+
+fn reason_in_words(reason: Reason, recommended: Plan) -> Text {
+  day = "{working_day_minutes / 60}-hour day"
+  match reason {
+    :cheapest => "It's the cheapest way to finish in a {day}."
+    :quickest => "Nothing is sure to finish in a {day}, and this is the quickest."
+    :outdone(timing, other) => {
+      figures =
+        "{wording.hours_range(other.price.minutes)} at {wording.money_range(other.price.dollars)}"
+      if recommended.price.fits_in_a_day() {
+        "This finishes in a {day}. Choose {timing.label} to do so for less: {figures}."
+      } else if other.price.fits_in_a_day() {
+        "This may run past a {day}. Choose {timing.label} to finish within one: {figures}."
+      } else {
+        "This may run past a {day}. Choose {timing.label} for a shorter moving day: {figures}."
+      }
+    }
+  }
+}
+
+// Says what became of a pick that isn't the recommended team.
+view PickNotice(pick: Team, comparison: Comparison) {
+  is_quoted = pick == comparison.quoted.team
+
+  // More movers are no help to a truck that can't hold one of the pieces.
+  is_truck_offered = comparison.plans.any(plan => plan.team.truck == pick.truck)
+  is_waiting_for_movers = pick.movers > survey.job.movers_free and is_truck_offered
+
+  <p class="alert pick" class.warning={not is_quoted} role="status">
+    <span>
+      if is_quoted {
+        "The quote uses your pick: {wording.plan(comparison.quoted)}."
+      } else if is_waiting_for_movers {
+        "Your pick of the {pick.truck.name} truck with {pick.movers} movers isn't used until enough are free, so the quote uses the recommended plan."
+      } else {
+        "The team that you picked can't do this move any more, so the quote uses the recommended one."
+      }
+    </span>
+    <button class="small" on.click={survey.change(job => job.preferred = none)}>
+      "Drop my pick"
+    </button>
+  </p>
 }
 
 view When(comparison: Comparison) {

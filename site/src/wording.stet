@@ -1,5 +1,6 @@
 // How figures are written, so that they read the same all over the page.
 import ./catalog { Carton }
+import ./crew { HeavyItem }
 import ./packers { Packers }
 import ./plans { Plan }
 import ./pricing { Range }
@@ -27,6 +28,10 @@ pub fn packing_days(days: Int) -> Text {
 pub fn packers(hired: Packers) -> Text {
   days = if hired.days == 1 { "" } else { ", over {hired.days} days" }
   "{hired.count} packers for {hours_range(hired.minutes)}{days}"
+}
+
+pub fn needs_movers(heavy: HeavyItem) -> Text {
+  "{heavy.article.name()} ({weight(heavy.article.pounds())}) needs at least {heavy.movers_needed} movers"
 }
 
 pub fn list(names: [Text]) -> Text {

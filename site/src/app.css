@@ -28,9 +28,14 @@ h1 { display: flex; margin: 0; align-items: center; gap: 0.5rem; color: var(--pr
   .top { position: sticky; top: 0; z-index: 5; background: var(--paper); }
 }
 
-/* A dialog leaves the warning about unsaved changes in sight. */
+/* A dialog leaves the warning about unsaved changes in sight. style.css says why this has a class. */
 @media screen {
-  .has-warning :global(dialog) { bottom: 6.5rem; max-height: calc(100dvh - 7.5rem); }
+  .has-warning :global(dialog) {
+    --room-below: calc(var(--bottom-bar-height) + 0.25rem);
+    --room-above: 1rem;
+    bottom: var(--room-below);
+    max-height: calc(100dvh - var(--room-below) - var(--room-above));
+  }
 }
 
 @media print {

@@ -8,6 +8,7 @@ dl {
   align-items: center;
   gap: 0 clamp(0.7rem, 3.5vw, 3rem);
   max-width: var(--page-width);
+  min-height: var(--totals-height);
   margin: 0 auto;
   padding: 0.55rem var(--gutter);
 }

@@ -52,7 +52,7 @@ pub view Walkthrough() {
 // On a phone the catalog is below the house, and may be out of sight.
 fn enter(room_id: Int) {
   survey.enter_room(room_id)
-  if Window.matches_media("(max-width: 719px)") { Window.scroll_to("catalog") }
+  jump.scroll_on_phone("catalog")
 }
 
 view Catalog(room: Room) {

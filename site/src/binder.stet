@@ -108,7 +108,8 @@ pub fn is_blank(job: Job) -> Bool {
       and every room in job.rooms { room.items.is_empty() }
   }
 
-  // A blank one that was saved before there were packing days has another timing.
+  // When the crew packs is ignored in every estimate, so that choice alone never gets one filed.
+  // That also keeps an estimate blank if it was saved before packing days, with another timing.
   fresh = Job { ..Job(job.rates), timing: job.timing }
   unnumbered(job) == unnumbered(fresh)
 }

@@ -166,7 +166,9 @@ view MoreMenu(item: Item, room_id: Int) {
   <menus.Menu class="ghost icon small more" aria-label="More for {item.article.name()}">
     view label() { <Icon name={icons.ellipsis}/> }
     for other in survey.job.rooms if other.id != room_id {
-      <menus.MenuItem on.click={survey.change(job => job.move_item(item.id, room_id, other.id))}>
+      <menus.MenuItem
+        on.click={survey.change_job(job => job.move_item(item.id, room_id, other.id))}
+      >
         "Move to {other.name}"
       </menus.MenuItem>
     }

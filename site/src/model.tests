@@ -18,7 +18,8 @@ pub table Packing | cubic_feet: Size | pounds: Size | minutes: Size | dollars: S
 }
 
 // Each thing in the catalog, by the same name, and a statue as the mover's own. To change a figure
-// on purpose, change it both there and here.
+// on purpose, change it in three places: catalog.stet, here, and its column's total in
+// catalog.tests.
 pub table Sort | label: Str | cubic_feet: Int | pounds: Int | apart_minutes: Int
     | is_usually_apart: Bool | cartons: Int | packing: Packing {
   sofa          | "Sofa"               | 50  | 180 | 15  | false | 0 | :book

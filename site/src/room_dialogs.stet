@@ -48,7 +48,7 @@ pub view EditRoom(room: Room, on.close) {
 
   fn remove(id: Int) {
     on.close()
-    survey.change(job => job.rooms.retain(other => other.id != id))
+    survey.change_job(job => job.rooms.retain(other => other.id != id))
 
     // If another tab saved first, this may have removed nothing, and can't be undone.
     if survey.can_undo { toasts.show("{room.name} was removed. Undo brings it back.") }

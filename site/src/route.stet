@@ -20,7 +20,7 @@ pub view Route() {
         name="Drive in minutes"
         measure={:drive}
         amount={job.drive_minutes}
-        on.choose={survey.adjust(it => it.drive_minutes = value)}
+        on.choose={survey.change_job_in_gesture(it => it.drive_minutes = value)}
       >
         "Drive, one way"
       </Amount>
@@ -29,7 +29,7 @@ pub view Route() {
         <select
           aria-label="The crew packs"
           value={job.crew_packs}
-          on.change={survey.change(it => it.crew_packs = value)}
+          on.change={survey.change_job(it => it.crew_packs = value)}
         >
           for choice in Service.all { <option value={choice.name}>{choice.label}</option> }
         </select>
@@ -42,7 +42,7 @@ pub view Route() {
           type="checkbox"
           role="switch"
           checked={job.is_new_home_one_level}
-          on.change={survey.change(it => it.is_new_home_one_level = checked)}
+          on.change={survey.change_job(it => it.is_new_home_one_level = checked)}
         />
         "The new home is all on one level"
       </label>
@@ -65,13 +65,13 @@ view Home(title: Str, end: End) {
       placeholder="Address"
       maxlength="120"
       value={access.address}
-      on.input={survey.adjust(it => it.access(end).address = copy value)}
+      on.input={survey.change_job_in_gesture(it => it.access(end).address = copy value)}
     />
     <Amount
       name="{title} flights"
       measure={:stairs}
       amount={access.flights}
-      on.choose={survey.adjust(it => it.access(end).flights = value)}
+      on.choose={survey.change_job_in_gesture(it => it.access(end).flights = value)}
     >
       "Stairs to the front door"
     </Amount>
@@ -79,7 +79,7 @@ view Home(title: Str, end: End) {
       name="{title} carry in feet"
       measure={:carry}
       amount={access.carry_feet}
-      on.choose={survey.adjust(it => it.access(end).carry_feet = value)}
+      on.choose={survey.change_job_in_gesture(it => it.access(end).carry_feet = value)}
     >
       "Carry to the truck"
       if access.carry_feet > free_carry_feet { <span class="badge warning">"Long carry"</span> }
@@ -91,7 +91,7 @@ view Home(title: Str, end: End) {
         aria-label="{title} has an elevator"
         disabled={access.flights == 0}
         checked={access.has_elevator}
-        on.change={survey.change(it => it.access(end).has_elevator = checked)}
+        on.change={survey.change_job(it => it.access(end).has_elevator = checked)}
       />
       "There's an elevator, which counts as one flight"
     </label>

@@ -41,27 +41,34 @@ pub live room: Room? = @job.room(@room_id) else @job.rooms.first()
 pub fn enter_room(id: Int) { @room_id = id }
 
 // Changes the open job, as one step for Undo.
-pub fn change(make_change: pure fn(edit Job)) { take_step(it => make_change(edit it.job)) }
+pub fn change_job(make_change: pure fn(edit Job)) {
+  save_as_own_undo_step(it => make_change(edit it.job))
+}
 
-// For typing and stepping, where all the changes until `end_gesture` are one step.
-pub fn adjust(make_change: pure fn(edit Job)) { extend_step(it => make_change(edit it.job)) }
+// For typing and stepping. All the changes until `end_gesture` are one step for Undo, and the page
+// calls that whenever the pointer goes down or the focus moves.
+pub fn change_job_in_gesture(make_change: pure fn(edit Job)) {
+  save_in_gesture(it => make_change(edit it.job))
+}
 
-fn take_step(make_change: pure fn(edit Version)) {
+fn save_as_own_undo_step(make_change: pure fn(edit Version)) {
   end_gesture()
-  extend_step(make_change)
+  save_in_gesture(make_change)
   end_gesture()
 }
 
-fn extend_step(make_change: pure fn(edit Version)) {
+// Only a gesture's first change records a step for Undo, so that step takes back the rest too.
+fn save_in_gesture(make_change: pure fn(edit Version)) {
   before = @saved.value.version()
-  if not revise(make_change) { return }
+  if not save_without_undo_step(make_change) { return }
   if @is_mid_gesture or @saved.value.version() == before { return }
   @history.record(before)
   @is_mid_gesture = true
 }
 
-// Returns false if another tab had got there first, and this one was showing an older version.
-fn revise(make_change: pure fn(edit Version)) -> ignorable Bool {
+// Every edit, Undo and Redo is saved here. Returns false if another tab had got there first, and
+// this one was showing an older version.
+fn save_without_undo_step(make_change: pure fn(edit Version)) -> ignorable Bool {
   (shown, shown_opening) = (@saved.value.version(), @opening)
   was_current = @saved.change(it => {
     is_current = it.opening == shown_opening and it.version() == shown
@@ -76,7 +83,7 @@ fn revise(make_change: pure fn(edit Version)) -> ignorable Bool {
 pub fn end_gesture() { @is_mid_gesture = false }
 
 pub fn change_room(id: Int, make_change: pure fn(edit Room)) {
-  change(it => it.change_room(id, make_change))
+  change_job(it => it.change_room(id, make_change))
 }
 
 pub fn change_item(in_room: Int, id: Int, make_change: pure fn(edit Item)) {
@@ -85,11 +92,13 @@ pub fn change_item(in_room: Int, id: Int, make_change: pure fn(edit Item)) {
 
 // Adds a room, and walks into it.
 pub fn add_room(kind: RoomKind, floor: Floor) {
-  change(it => it.add_room(kind, floor))
+  change_job(it => it.add_room(kind, floor))
   if @job.rooms.last() is some(added) { @room_id = added.id }
 }
 
-pub fn set_rates(shown: Rates, typed: Rates) { take_step(it => it.save_rates(shown, typed)) }
+pub fn set_rates(shown: Rates, typed: Rates) {
+  save_as_own_undo_step(it => it.save_rates(shown, typed))
+}
 
 pub fn undo_step() {
   var version = @saved.value.version()
@@ -103,7 +112,7 @@ pub fn redo_step() {
 
 fn restore(version: Version) {
   shown = @saved.value.version()
-  revise(it => if it == shown { it = copy version })
+  save_without_undo_step(it => if it == shown { it = copy version })
   end_gesture()
 }
 

@@ -31,7 +31,7 @@ view MoversFree() {
       for count in crew.smallest..=crew.largest {
         <button
           aria-pressed={count == survey.job.movers_free}
-          on.click={survey.change(job => job.movers_free = count)}
+          on.click={survey.change_job(job => job.movers_free = count)}
         >
           "{count}"
         </button>
@@ -105,7 +105,7 @@ view PickNotice(pick: Team, comparison: Comparison) {
         "The team that you picked can't do this move any more, so the quote uses the recommended one."
       }
     </span>
-    <button class="small" on.click={survey.change(job => job.preferred = none)}>
+    <button class="small" on.click={survey.change_job(job => job.preferred = none)}>
       "Drop my pick"
     </button>
   </p>
@@ -121,7 +121,7 @@ view When(comparison: Comparison) {
       for choice in Timing.all {
         <button
           aria-pressed={choice == survey.job.timing}
-          on.click={survey.change(job => job.timing = choice)}
+          on.click={survey.change_job(job => job.timing = choice)}
         >
           {choice.label}
         </button>
@@ -177,7 +177,7 @@ view CrewChoice(team: Team, comparison: Comparison) {
     class="plain crew"
     disabled={offered is none}
     aria-pressed={team == comparison.quoted.team}
-    on.click={survey.change(job => job.preferred = pick)}
+    on.click={survey.change_job(job => job.preferred = pick)}
   >
     <span class="who">
       <b>"{team.movers} movers"</b>

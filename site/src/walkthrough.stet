@@ -21,7 +21,7 @@ pub view Walkthrough() {
         placeholder="Whose home is this?"
         maxlength="80"
         value={survey.job.customer}
-        on.input={survey.adjust(it => it.customer = copy value)}
+        on.input={survey.change_job_in_gesture(it => it.customer = copy value)}
       />
       <House on.enter={enter(value)}/>
       <div class="row">

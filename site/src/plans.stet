@@ -10,9 +10,9 @@ import ./rates { Truck, TruckSize }
 import ./room { Room }
 import ./tally
 
-part staying
-part repacking
-part staffing
+part staying_proofs
+part packing_proofs
+part movers_free_proofs
 part reason
 
 pub data Plan { team: Team, trips: List<Trip>, price: Price }
@@ -153,7 +153,7 @@ fn plans_with(job: Job, size: TruckSize) -> List<Plan> {
     if can_do(job, size, movers) { offers(result, size, movers) }
   }
 
-  // With the claims above, this leaves just one answer, which staying.stet relies on.
+  // With the claims above, this leaves just one answer, which staying_proofs.stet relies on.
   claim every at, plan in result {
     plan.team.movers == job.movers_free + 1 - result.size + at
       and loading.pieces_of(job) returns _

@@ -10,6 +10,7 @@ import ./rates { Truck, TruckSize }
 import ./room { Room }
 import ./tally
 
+part one_price_proofs
 part staying_proofs
 part packing_proofs
 part movers_free_proofs
@@ -45,6 +46,8 @@ spec fn is_timed(plan: Plan, job: Job) -> Bool {
     :whichever => any other: Price { is_other_way(other, plan, job) and beats(plan.price, other) }
   }
 }
+
+spec fn is_plan_for(plan: Plan, job: Job) -> Bool { is_priced(plan, job) and is_timed(plan, job) }
 
 // Whether it's the same team's price with a packing day if the plan has none, or else without.
 spec fn is_other_way(other: Price, plan: Plan, job: Job) -> Bool {

@@ -102,8 +102,6 @@ pub proof fn the_named_plan_is_better(job: Job, timing: Timing) {
   }
 }
 
-spec fn is_plan_for(plan: Plan, job: Job) -> Bool { is_priced(plan, job) and is_timed(plan, job) }
-
 spec fn has_trips_of(plans: [Plan], plan: Plan) -> Bool {
   any other in plans { other.team == plan.team and other.trips == plan.trips }
 }
@@ -122,7 +120,6 @@ proof fn repricing_finds(plan: Plan, plans: [Plan], job: Job, timing: Timing) {
   if repriced(plans, job, timing) returns again { is_among(plan, again, Job { ..job, timing }) }
 }
 
-// A team and its trips have just one price.
 proof fn is_among(plan: Plan, plans: [Plan], job: Job) {
   require is_plan_for(plan, job) and has_trips_of(plans, plan)
   require every other in plans { is_plan_for(other, job) }
@@ -131,9 +128,7 @@ proof fn is_among(plan: Plan, plans: [Plan], job: Job) {
   prove every other in plans {
     if other.team == plan.team and other.trips == plan.trips { other == plan }
   } by {
-    if other.team == plan.team and other.trips == plan.trips {
-      same_timed_price(job, job, other, plan)
-    }
+    if other.team == plan.team and other.trips == plan.trips { has_one_price(job, other, plan) }
   }
 }
 

@@ -51,7 +51,8 @@ proof fn same_plans(a: Job, b: Job, size: TruckSize) {
     // Both lists run up to the number free, and each has the other's smallest.
     prove first.size == second.size
     prove every at in 0..first.size { first[at] == second[at] } by {
-      same_timed_price(a, b, first[at], second[at])
+      is_plan_for_both(a, b, second[at])
+      has_one_price(a, first[at], second[at])
     }
   }
 }
@@ -95,46 +96,38 @@ proof fn same_crew(a: Job, b: Job) {
   }
 }
 
-proof fn same_timed_price(a: Job, b: Job, first: Plan, second: Plan) {
-  require move_the_same(a, b) and is_priced(first, a) and is_priced(second, b)
-  require first.team == second.team and first.trips.size == second.trips.size
-  require is_timed(first, a) and is_timed(second, b)
-  claim first.price == second.price
+proof fn is_plan_for_both(a: Job, b: Job, plan: Plan) {
+  require move_the_same(a, b) and is_plan_for(plan, b)
+  claim is_plan_for(plan, a)
 
   same_packers(a, b)
-
-  // If just one had a packing day, each would be the other way, and so each would beat the other.
-  if (first.price.packers is none) != (second.price.packers is none) {
-    is_the_other_way(a, b, first, second)
-    is_the_other_way(b, a, second, first)
+  is_priced_for_both(a, b, plan)
+  prove every other: Price {
+    if is_other_way(other, plan, b) { is_other_way(other, plan, a) }
+  } by {
+    if is_other_way(other, plan, b) { is_priced_for_both(a, b, Plan { ..plan, price: other }) }
   }
-
-  same_price(a, b, first, second)
 }
 
-proof fn is_the_other_way(a: Job, b: Job, first: Plan, second: Plan) {
-  require move_the_same(a, b) and is_priced(second, b) and is_timed(second, b)
-  require first.team == second.team and first.trips.size == second.trips.size
-  require (first.price.packers is none) != (second.price.packers is none)
-  claim every other: Price {
-    if is_other_way(other, first, a) { other == second.price }
-  }
+proof fn is_priced_for_both(a: Job, b: Job, plan: Plan) {
+  require move_the_same(a, b) and is_priced(plan, b)
+  claim is_priced(plan, a)
 
-  same_packers(a, b)
-  prove every other: Price {
-    if is_other_way(other, first, a) { other == second.price }
+  prove every at in 0..a.rooms.size {
+    tally.room_handling(a, a.rooms[at]) == tally.room_handling(b, b.rooms[at])
+      and tally.room_carton_dollars(a, a.rooms[at]) == tally.room_carton_dollars(b, b.rooms[at])
+      and tally.room_early_packing(a, a.rooms[at]) == tally.room_early_packing(b, b.rooms[at])
   } by {
-    if is_other_way(other, first, a) { same_price(a, b, Plan { ..first, price: other }, second) }
+    work_is_of_moving_lines(a, a.rooms[at])
+    work_is_of_moving_lines(b, b.rooms[at])
   }
 }
 
 proof fn same_packers(a: Job, b: Job) {
   require move_the_same(a, b)
   claim packers.has_early_packing(a) == packers.has_early_packing(b)
-  claim every first: Packers {
-    every second: Packers {
-      if packers.are_right_for(first, a) and packers.are_right_for(second, b) { first == second }
-    }
+  claim every hired: Packers {
+    packers.are_right_for(hired, a) == packers.are_right_for(hired, b)
   }
 
   prove every at in 0..a.rooms.size {
@@ -148,18 +141,6 @@ proof fn same_packers(a: Job, b: Job) {
     every percent: Int {
       packers.packing_minutes(a, count, percent) == packers.packing_minutes(b, count, percent)
     }
-  }
-}
-
-proof fn same_price(a: Job, b: Job, first: Plan, second: Plan) {
-  require move_the_same(a, b) and is_priced(first, a) and is_priced(second, b)
-  require first.team == second.team and first.trips.size == second.trips.size
-  require first.price.packers == second.price.packers
-  claim first.price == second.price
-
-  prove every at in 0..a.rooms.size { first.price.rooms[at] == second.price.rooms[at] } by {
-    work_is_of_moving_lines(a, a.rooms[at])
-    work_is_of_moving_lines(b, b.rooms[at])
   }
 }
 

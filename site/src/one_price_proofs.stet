@@ -7,8 +7,6 @@ proof fn has_one_price(job: Job, first: Plan, second: Plan) {
   require first.team == second.team and first.trips.size == second.trips.size
   claim first.price == second.price
 
-  has_one_set_of_packers(job)
-
   // If just one had a packing day, each would be the other way, and so each would beat the other.
   if (first.price.packers is none) != (second.price.packers is none) {
     is_the_other_way(job, first, second)
@@ -26,7 +24,6 @@ proof fn is_the_other_way(job: Job, first: Plan, second: Plan) {
     if is_other_way(other, first, job) { other == second.price }
   }
 
-  has_one_set_of_packers(job)
   prove every other: Price {
     if is_other_way(other, first, job) { other == second.price }
   } by {
@@ -36,21 +33,9 @@ proof fn is_the_other_way(job: Job, first: Plan, second: Plan) {
   }
 }
 
-proof fn has_one_set_of_packers(job: Job) {
-  claim every first: Packers {
-    every second: Packers {
-      if packers.are_right_for(first, job) and packers.are_right_for(second, job) {
-        first == second
-      }
-    }
-  }
-}
-
 proof fn has_one_price_for_its_packers(job: Job, first: Plan, second: Plan) {
   require is_priced(first, job) and is_priced(second, job)
   require first.team == second.team and first.trips.size == second.trips.size
   require first.price.packers == second.price.packers
   claim first.price == second.price
-
-  prove every at in 0..job.rooms.size { first.price.rooms[at] == second.price.rooms[at] }
 }

@@ -102,6 +102,8 @@ proof fn is_plan_for_both(a: Job, b: Job, plan: Plan) {
 
   same_packers(a, b)
   is_priced_for_both(a, b, plan)
+
+  // Under "Whichever is better", the price that this one beat is the same in both jobs too.
   prove every other: Price {
     if is_other_way(other, plan, b) { is_other_way(other, plan, a) }
   } by {

@@ -1,8 +1,21 @@
 // What holds for the page as a whole. README.md says where each rule's tests are.
 import test_tabs { css, open_tab }
-import ./steps { open_sample }
+import ./steps { open_sample, price, tap, totals }
 
 with test_tabs
+
+test "the example in README.md runs as shown" {
+  tab = open_tab("/")
+  tap(tab, ["Sofa", "Bookcase"])
+  expect totals(tab)[..3] == ["82 cu ft", "500 lb", "6"] and price(tab) == "$310 – $351"
+  tab.click("Stairs & route")
+  for _ in 0..2 { tab.click("Increase New home flights") }
+  expect price(tab) == "$330 – $376"
+  tab.click("Truck & crew")
+  expect tab.texts(css(".verdict h2")) == ["Small truck, 1 trip, 2 movers"]
+  tab.click("Quote")
+  expect tab.texts(css(".quote .range")) == ["$330 – $376"]
+}
 
 test "random use doesn't break the page" {
   set_time_limit(180s)
